@@ -1,0 +1,159 @@
+// The boiling curve: which vapor is in equilibrium with each liquid.
+//
+// It's a monotone piecewise cubic (PCHIP) through the measured points, which also crosses the
+// diagonal only where they do.
+import ./cubic { Cubic, bisect }
+
+// A mole fraction of the liquid that's recovered at the top of the column.
+pub type Fraction = F64 where 0.0 <= it <= 1.0, "must be a mole fraction from 0 to 1"
+
+// A liquid, and the vapor that boils off it.
+pub data Point { liquid: Fraction, vapor: Fraction }
+
+// The curve between two neighboring points. `vapor` is a cubic in t, which goes from 0 to 1.
+pub data Segment { start: Point, end: Point, vapor: Cubic }
+
+pub type Curve {
+  pub readonly segments: List<Segment>,  // These are in order, and cover the liquids from 0 to 1.
+  pub readonly azeotropes: List<F64>,    // These are in order too.
+}
+
+pub type BadCurve =
+  | no_mixture
+  | impure_end(Point)
+  | two_vapors(Point, Point)
+  | too_close(Point, Point)
+  | falls(Point, Point)
+
+BadCurve is Shown {
+  fn text(self) -> Text {
+    match self {
+      :no_mixture => "the curve needs a point with x between 0 and 1"
+      :impure_end(point) => "a pure liquid boils to a pure vapor, but {point} doesn't"
+      :two_vapors(a, b) => "{a} and {b} give one liquid two vapors; average them"
+      :too_close(a, b) => "{a} and {b} are too close together to fit a curve through"
+      :falls(a, b) => "y can't fall as x rises, but it does from {a} to {b}"
+    }
+  }
+}
+
+Point is Shown {
+  fn text(self) -> Text { "(x {@liquid}, y {@vapor})" }
+}
+
+// The points may be in any order. The two pure liquids are added if they're missing.
+pub fn Curve.fit(measured: [Point]) -> Curve {
+  points = checked_points(measured)
+  segments = List.filled_by(points.size - 1, at => {
+    fit_segment(points[at], points[at + 1], slope_at(points, at), slope_at(points, at + 1))
+  })
+
+  Curve { segments, azeotropes: segments.filter_map(segment => segment.azeotrope()) }
+}
+
+pub fn Curve.vapor_over(self, liquid: Fraction) -> Fraction {
+  at = @segments.partition_point(segment => segment.end.liquid < liquid)
+  @segments[at].vapor_over(liquid)
+}
+
+// Sorts the points, and refuses any that no real mixture could give.
+fn checked_points(measured: [Point]) -> List<Point> {
+  var points: List<Point> = [Point { liquid: 0.0, vapor: 0.0 }, Point { liquid: 1.0, vapor: 1.0 }]
+  for point in measured {
+    if 0.0 < point.liquid < 1.0 {
+      points.push(point)
+    } else if point.vapor != point.liquid {
+      fail BadCurve.impure_end(point)
+    }
+  }
+
+  points.sort_by(point => point.liquid)
+  points.dedup()
+  if points.size < 3 { fail BadCurve.no_mixture }
+
+  for at in 1..points.size {
+    (before, after) = (points[at - 1], points[at])
+    if before.liquid == after.liquid { fail BadCurve.two_vapors(before, after) }
+    if after.vapor < before.vapor { fail BadCurve.falls(before, after) }
+    if not Chord.of(before, after).slope.is_finite() { fail BadCurve.too_close(before, after) }
+  }
+
+  points
+}
+
+// The straight line between two neighboring points.
+data Chord { width: F64, slope: F64 }
+
+fn Chord.of(start: Point, end: Point) -> Chord {
+  width = end.liquid - start.liquid
+  Chord { width, slope: (end.vapor - start.vapor) / width }
+}
+
+fn slope_at(points: [Point], at: Int) -> F64 {
+  if at == 0 {
+    end_slope(Chord.of(points[0], points[1]), Chord.of(points[1], points[2]))
+  } else if at == points.size - 1 {
+    end_slope(Chord.of(points[at - 1], points[at]), Chord.of(points[at - 2], points[at - 1]))
+  } else {
+    inner_slope(Chord.of(points[at - 1], points[at]), Chord.of(points[at], points[at + 1]))
+  }
+}
+
+// Fritsch and Butland's weighted harmonic mean, which is never over three times either slope.
+fn inner_slope(left: Chord, right: Chord) -> F64 {
+  if left.slope == 0.0 or right.slope == 0.0 { return 0.0 }
+  left_weight = (left.width + 2.0 * right.width) / (3.0 * (left.width + right.width))
+  1.0 / (left_weight / left.slope + (1.0 - left_weight) / right.slope)
+}
+
+// The slope of the parabola through the three points at an end, or 0 if that parabola falls.
+fn end_slope(outer: Chord, inner: Chord) -> F64 {
+  share = outer.width / (outer.width + inner.width)
+  max(outer.slope + share * (outer.slope - inner.slope), 0.0)
+}
+
+// A Bézier cubic crosses a straight line no more often than its control points do. So placing those
+// keeps it from inventing an azeotrope, which plain PCHIP can do where it runs near the diagonal.
+fn fit_segment(start: Point, end: Point, start_slope: F64, end_slope: F64) -> Segment {
+  third = (end.liquid - start.liquid) / 3.0
+  (first_liquid, second_liquid) = (start.liquid + third, end.liquid - third)
+  var first = start.vapor + third * start_slope, second = end.vapor - third * end_slope
+
+  if start.vapor >= start.liquid and end.vapor >= end.liquid {
+    first = max(first, first_liquid)
+    second = max(second, second_liquid)
+  }
+
+  if start.vapor <= start.liquid and end.vapor <= end.liquid {
+    first = min(first, first_liquid)
+    second = min(second, second_liquid)
+  }
+
+  // Between points on opposite sides, a zigzag could cross three times. The chord crosses once.
+  side = (start.vapor - start.liquid).sign()
+  if side * (first - first_liquid) < 0.0 and side * (second - second_liquid) > 0.0 {
+    first = start.vapor + (end.vapor - start.vapor) / 3.0
+    second = end.vapor - (end.vapor - start.vapor) / 3.0
+  }
+
+  Segment { start, end, vapor: Cubic.bezier(start.vapor, first, second, end.vapor) }
+}
+
+fn Segment.vapor_over(self, liquid: F64) -> Fraction {
+  // Rounding mustn't move a measured point, or carry the cubic past one.
+  if liquid >= @end.liquid { return @end.vapor }
+  @vapor.at((liquid - @start.liquid) / (@end.liquid - @start.liquid))
+    .clamp(@start.vapor, @end.vapor)
+}
+
+// The mixture in this segment whose vapor has the same makeup. One at its start belongs to the
+// segment before.
+fn Segment.azeotrope(self) -> F64? {
+  if @end.vapor == @end.liquid {
+    return if @end.liquid < 1.0 { @end.liquid } else { none }
+  }
+
+  starts_above = @start.vapor > @start.liquid
+  if @start.vapor == @start.liquid or starts_above == (@end.vapor > @end.liquid) { return none }
+  bisect(@start.liquid, @end.liquid, liquid => @vapor_over(liquid) > liquid)
+}
