@@ -1,0 +1,45 @@
+// A stream that enters the column.
+import ./curve { Fraction, Point }
+
+// These ranges are far wider than any plant's, and keep the balances within a float's precision.
+pub type Flow = F64 where 1e-9 <= it <= 1e12
+pub type Quality = F64 where -10.0 <= it <= 10.0
+
+// `q` is the share of the flow that joins the liquid on its tray. It's 1 for a boiling liquid and 0
+// for a saturated vapor. It's above 1 for a cold liquid, and below 0 for a superheated vapor.
+pub data Feed { flow: Flow, fraction: Fraction, q: Quality = 1.0 }
+
+pub Feed is Shown {
+  fn text(self) -> Text { "{@flow},{@fraction},{@q}" }
+}
+
+pub Feed is FromText {
+  misfit =
+    "must be FLOW,Z or FLOW,Z,Q, with FLOW from 1e-9 to 1e12, Z from 0 to 1 and Q from -10 to 10"
+
+  fn read(text: Str) -> Feed? {
+    (flow, rest) = text.cut(',')
+    (fraction, q) = (try rest).cut(',')
+    Feed {
+      flow: try Flow.of(try flow.trim().to_float()),
+      fraction: try Fraction.of(try fraction.trim().to_float()),
+      q: if q is some(given) { try Quality.of(try given.trim().to_float()) } else { 1.0 },
+    }
+  }
+}
+
+// How much richer the feed is than its own share of this liquid and vapor. It's 0 on the feed's
+// q-line. The feed belongs above the places in the column where it's positive.
+pub fn Feed.surplus(self, point: Point) -> F64 {
+  @fraction - @q * point.liquid - (1.0 - @q) * point.vapor
+}
+
+expect Feed.read("100,0.4") == Feed { flow: 100.0, fraction: 0.4, q: 1.0 }
+expect Feed.read("2.5, 0.4, -0.2") == Feed { flow: 2.5, fraction: 0.4, q: -0.2 }
+
+test "a feed that's incomplete or out of range isn't read" {
+  text = each("", "100", "100,", "0,0.4", "100,40", "100,0.4,", "100,0.4,80", "1,0.4,1,1", "inf,0")
+  expect Feed.read(text) is none
+}
+
+test "a feed reads back as it prints" (feed: Feed) { expect Feed.read("{feed}") == feed }

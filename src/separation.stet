@@ -1,0 +1,85 @@
+// The job that a column has to do: split these feeds into two products of these purities.
+import ./curve { Curve, Fraction }
+import ./feed { Feed }
+import ./numbers { fraction_text }
+
+// A purity this close to an azeotrope is at it. Only rounding could tell them apart.
+const azeotrope_margin = 1e-12
+
+pub data Stream { flow: F64, fraction: Fraction }
+
+pub type Separation {
+  pub readonly curve: Curve,
+  pub readonly feeds: List<Feed>,
+  pub readonly distillate: Stream,
+  pub readonly bottoms: Stream,
+}
+
+pub type Product = distillate | bottoms
+
+// Why no column can do the job, at any reflux.
+pub type Impossible =
+  | beyond_azeotrope(Product, azeotrope: F64)
+  | pure(Product)
+  | feed_not_between(number: Int)
+  | not_volatile(liquid: F64)
+
+pub Impossible is Shown {
+  fn text(self) -> Text {
+    match self {
+      :beyond_azeotrope(product, azeotrope) =>
+        "the {product.name} purity is at or beyond the azeotrope at {fraction_text(azeotrope)}, "
+          + "where vapor and liquid have the same makeup"
+      :pure(product) => "no number of trays makes the {product.name} perfectly pure"
+      :feed_not_between(number) =>
+        "feed {number} has to be richer than the bottoms and leaner than the distillate"
+      :not_volatile(liquid) =>
+        "the vapor is no richer than the liquid at {fraction_text(liquid)}; give the curve, feeds "
+          + "and purities as fractions of the liquid that's more volatile there"
+    }
+  }
+}
+
+pub fn Separation.new(
+  take curve: Curve,
+  take feeds: List<Feed>,
+  distillate: Fraction,
+  bottoms: Fraction,
+) -> Separation {
+  require not feeds.is_empty()
+
+  mixed = feeds.sum(feed => feed.flow * feed.fraction) / feeds.sum(feed => feed.flow)
+  if azeotrope_in_the_way(curve.azeotropes, bottoms, distillate, mixed) is some(azeotrope) {
+    product: Product = if azeotrope >= mixed { :distillate } else { :bottoms }
+    fail Impossible.beyond_azeotrope(product, azeotrope)
+  }
+
+  if distillate == 1.0 { fail Impossible.pure(:distillate) }
+  if bottoms == 0.0 { fail Impossible.pure(:bottoms) }
+  if feeds.find_where(feed => not (bottoms < feed.fraction < distillate)) is some(at) {
+    fail Impossible.feed_not_between(at + 1)
+  }
+
+  // With no azeotrope between the products, the curve stays on one side of the diagonal.
+  if curve.vapor_over(feeds[0].fraction) <= feeds[0].fraction {
+    fail Impossible.not_volatile(feeds[0].fraction)
+  }
+
+  // The lever rule splits each feed between the products.
+  span = distillate - bottoms
+  top_flow = feeds.sum(feed => feed.flow * ((feed.fraction - bottoms) / span))
+  bottom_flow = feeds.sum(feed => feed.flow * ((distillate - feed.fraction) / span))
+  Separation {
+    curve,
+    feeds,
+    distillate: Stream { flow: top_flow, fraction: distillate },
+    bottoms: Stream { flow: bottom_flow, fraction: bottoms },
+  }
+}
+
+// Of the azeotropes between the two products, the one that's met first on the way from the feed.
+fn azeotrope_in_the_way(azeotropes: [F64], bottoms: F64, distillate: F64, feed: F64) -> F64? {
+  azeotropes
+    .filter(azeotrope => bottoms - azeotrope_margin <= azeotrope <= distillate + azeotrope_margin)
+    .min_by(azeotrope => (azeotrope - feed).abs())
+}

@@ -1,0 +1,55 @@
+import ./samples { curve_of, ethanol_water, ideal_curve }
+
+fn split(curve: Curve, bottoms: F64, feed: F64, distillate: F64) -> Separation {
+  Separation(curve, [Feed { flow: 100.0, fraction: feed }], distillate, bottoms)
+}
+
+fn refusal(curve: Curve, bottoms: F64, feed: F64, distillate: F64) -> Impossible? {
+  _ = split(curve, bottoms, feed, distillate) catch e { return e }
+  none
+}
+
+test "the products carry off all of each liquid" {
+  feeds = [Feed { flow: 200.0, fraction: 0.4 }, Feed { flow: 100.0, fraction: 0.3, q: 0.0 }]
+  separation = Separation(ethanol_water(), feeds, 0.72, 0.02)
+  expect separation.distillate.flow.is_near(104.0 / 0.7, 1e-12)
+  expect separation.bottoms.flow.is_near(106.0 / 0.7, 1e-12)
+}
+
+test "a distillate at or beyond the azeotrope is refused" {
+  expect refusal(ethanol_water(), 0.01, 0.3, each(0.8943, 0.8944, 0.99, 1.0))
+    == :beyond_azeotrope(:distillate, 0.8943)
+  expect split(ethanol_water(), 0.01, 0.3, 0.8942).distillate.fraction == 0.8942
+}
+
+test "an azeotrope between two measurements is refused, however it was rounded" {
+  curve = curve_of([(0.2, 0.3), (0.4, 0.45), (0.6, 0.55), (0.8, 0.7)])  // It's symmetric about 0.5.
+  expect split(curve, 0.1, 0.3, each(0.5, 0.4999999999999999, 0.55)) fails :beyond_azeotrope(
+    :distillate, _,
+  )
+}
+
+test "bottoms beyond a high-boiling azeotrope are refused" {
+  curve = curve_of([(0.2, 0.15), (0.35, 0.35), (0.6, 0.7)])
+  expect refusal(curve, each(0.0, 0.1, 0.35), 0.6, 0.9) == :beyond_azeotrope(:bottoms, 0.35)
+  expect split(curve, 0.36, 0.6, 0.9).bottoms.fraction == 0.36
+}
+
+test "a curve that only touches the diagonal has an azeotrope too" {
+  expect refusal(curve_of([(0.2, 0.4), (0.5, 0.5), (0.7, 0.9)]), 0.1, 0.3, 0.9)
+    == :beyond_azeotrope(:distillate, 0.5)
+}
+
+test "of two azeotropes, the one nearer the feed is named" {
+  curve = curve_of([(0.2, 0.4), (0.5, 0.5), (0.6, 0.55), (0.7, 0.7), (0.8, 0.9)])
+  expect refusal(curve, 0.1, 0.3, 0.9) == :beyond_azeotrope(:distillate, 0.5)
+  expect refusal(curve, 0.1, 0.8, 0.9) == :beyond_azeotrope(:bottoms, 0.7)
+}
+
+expect split(ideal_curve(2.5), 0.1, 0.5, 1.0) fails :pure(:distillate)
+expect split(ideal_curve(2.5), 0.0, 0.5, 0.9) fails :pure(:bottoms)
+expect split(ideal_curve(2.5), 0.1, 0.9, 0.9) fails :feed_not_between(1)
+expect split(ideal_curve(2.5), 0.1, 0.1, 0.9) fails :feed_not_between(1)
+expect split(ideal_curve(2.5), 0.9, 0.5, 0.1) fails :feed_not_between(1)
+expect refusal(ideal_curve(0.4), 0.1, 0.5, 0.9) == :not_volatile(0.5)
+expect refusal(curve_of([(0.2, 0.2), (0.8, 0.8)]), 0.3, 0.5, 0.7) == :not_volatile(0.5)
