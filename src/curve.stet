@@ -56,6 +56,19 @@ pub fn Curve.vapor_over(self, liquid: Fraction) -> Fraction {
   @segments[at].vapor_over(liquid)
 }
 
+pub fn Curve.point_at(self, liquid: Fraction) -> Point {
+  Point { liquid, vapor: @vapor_over(liquid) }
+}
+
+// The segment's liquid, as a cubic in the same t as its vapor.
+pub fn Segment.liquid(self) -> Cubic {
+  Cubic { c0: @start.liquid, c1: @end.liquid - @start.liquid }
+}
+
+pub fn Segment.liquid_at(self, t: F64) -> Fraction {
+  if t == 1.0 { @end.liquid } else { @liquid().at(t) }
+}
+
 // Sorts the points, and refuses any that no real mixture could give.
 fn checked_points(measured: [Point]) -> List<Point> {
   var points: List<Point> = [Point { liquid: 0.0, vapor: 0.0 }, Point { liquid: 1.0, vapor: 1.0 }]

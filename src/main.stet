@@ -5,6 +5,7 @@ import system
 import ./curve { Curve, Fraction }
 import ./curve_file
 import ./feed { Feed }
+import ./minimum_reflux
 import ./report
 import ./separation { Separation }
 
@@ -39,7 +40,8 @@ fn run(options: Options) {
 }
 
 fn report_on(take curve: Curve, options: Options) -> Text {
-  report.text(Separation(curve, options.feeds, options.distillate, options.bottoms))
+  separation = Separation(curve, options.feeds, options.distillate, options.bottoms)
+  report.text(separation, minimum_reflux.find(separation))
 }
 
 fn report_error(exit_code: u8, message: Str) -> u8 {

@@ -15,12 +15,25 @@ fn refusal(exit_code: u8, message: Str) -> CommandResult {
 test "the report begins with the curve and the streams" with scenarios {
   with_tool(() => {
     expect run_command("ethanol.csv {job} -f 20,0.1,0").stdout.starts_with("""
-      Curve       15 measured mixtures, with an azeotrope at 0.8943
-      Feed 1      100.0 kmol/h at 0.3000, q = 1
-      Feed 2      20.0 kmol/h at 0.1000, q = 0
-      Distillate  37.9 kmol/h at 0.8000
-      Bottoms     82.1 kmol/h at 0.0200
+      Curve           15 measured mixtures, with an azeotrope at 0.8943
+      Feed 1          100.0 kmol/h at 0.3000, q = 1
+      Feed 2          20.0 kmol/h at 0.1000, q = 0
+      Distillate      37.9 kmol/h at 0.8000
+      Bottoms         82.1 kmol/h at 0.0200
       """)
+  })
+}
+
+test "the report says what sets the minimum reflux" with scenarios {
+  with_tool(() => {
+    for (options, line) in [
+      ("-f 100,0.1238 -d 0.7 -b 0.02", "0.6624, pinched by feed 1 at x = 0.1238, y = 0.4704"),
+      ("-f 100,0.3 -d 0.85 -b 0.02", ", a tangent pinch at x = 0.7"),
+      ("-f 100,0.3,0 -d 0.7 -b 0.2", "4.0000, where the reboiler would make no vapor"),
+      ("-f 100,0.3 -d 0.5 -b 0.02", "0.0000, so any reflux will do"),
+    ] {
+      expect run_command("ethanol.csv {options}").stdout.contains(line)
+    }
   })
 }
 

@@ -1,12 +1,13 @@
 // The text that the command prints.
 import unicode
 import ./curve { Curve }
+import ./minimum_reflux { Minimum }
 import ./numbers { amount_text, fraction_text }
 import ./separation { Separation, Stream }
 
-pub fn text(separation: Separation) -> Text { summary(separation) }
+pub fn text(separation: Separation, minimum: Minimum) -> Text { summary(separation, minimum) }
 
-fn summary(separation: Separation) -> Text {
+fn summary(separation: Separation, minimum: Minimum) -> Text {
   var rows: List<List<Text>> = [["Curve", curve_summary(separation.curve)]]
   for at, feed in separation.feeds {
     stream = stream_text(Stream { flow: feed.flow, fraction: feed.fraction })
@@ -15,7 +16,24 @@ fn summary(separation: Separation) -> Text {
 
   rows.push(["Distillate", stream_text(separation.distillate)])
   rows.push(["Bottoms", stream_text(separation.bottoms)])
+  rows.push(["Minimum reflux", "{minimum.ratio.to_fixed(4)}, {limit_text(separation, minimum)}"])
   unicode.format_table(rows, [])
+}
+
+fn limit_text(separation: Separation, minimum: Minimum) -> Text {
+  match minimum.limit {
+    :no_reflux => "so any reflux will do"
+    :no_boilup => "where the reboiler would make no vapor"
+    :pinch(point) => {
+      place = "x = {fraction_text(point.liquid)}, y = {fraction_text(point.vapor)}"
+      feed = separation.feeds.find_where(feed => feed.surplus(point).abs() <= 1e-9 * feed.fraction)
+      if feed is some(at) {
+        "pinched by feed {at + 1} at {place}"
+      } else {
+        "a tangent pinch at {place}"
+      }
+    }
+  }
 }
 
 fn stream_text(stream: Stream) -> Text {

@@ -1,5 +1,7 @@
-// Boiling curves that several modules' tests use.
+// Boiling curves and jobs that several modules' tests use.
 import ./curve { Curve, Point }
+import ./feed { Feed }
+import ./separation { Separation }
 
 pub fn curve_of(pairs: [(F64, F64)]) -> Curve {
   Curve.fit(pairs.map(((liquid, vapor)) => Point { liquid, vapor }))
@@ -46,4 +48,33 @@ pub fn rough_points(first: (Percent, Percent), more: [(Percent, Percent)]) -> Li
   List.filled_by(liquids.size, at => {
     Point { liquid: F64(liquids[at]) / 100.0, vapor: F64(vapors[at]) / 100.0 }
   })
+}
+
+// A feed's `place` is how far its composition is from the bottoms toward the distillate.
+pub data SampleFeed { flow: Percent, place: Percent, tenths_of_q: Tenths }
+pub type Tenths = Int where -30 <= it <= 40
+
+// A separation that can be made, with one to four feeds and a rough curve above the diagonal.
+pub data Job {
+  first_point: (Percent, Percent),
+  more_points: List<(Percent, Percent)>,
+  first_feed: SampleFeed,
+  more_feeds: (SampleFeed?, SampleFeed?, SampleFeed?),
+  impurities: (Percent, Percent),
+}
+
+pub fn Job.separation(self) -> Separation {
+  points = rough_points(@first_point, @more_points).map(point => {
+    Point { ..point, vapor: max(point.vapor, ideal_vapor(1.5, point.liquid)) }
+  })
+
+  (distillate, bottoms) = (1.0 - F64(@impurities.0) / 250.0, F64(@impurities.1) / 250.0)
+  samples = [some(@first_feed), @more_feeds.0, @more_feeds.1, @more_feeds.2].filter_map(it => it)
+  feeds = samples.map(sample => Feed {
+    flow: F64(sample.flow),
+    fraction: bottoms + (distillate - bottoms) * F64(sample.place) / 100.0,
+    q: F64(sample.tenths_of_q) / 10.0,
+  })
+
+  Separation(Curve.fit(points), feeds, distillate, bottoms)
 }

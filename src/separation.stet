@@ -23,6 +23,7 @@ pub type Impossible =
   | pure(Product)
   | feed_not_between(number: Int)
   | not_volatile(liquid: F64)
+  | beyond_precision
 
 pub Impossible is Shown {
   fn text(self) -> Text {
@@ -36,6 +37,7 @@ pub Impossible is Shown {
       :not_volatile(liquid) =>
         "the vapor is no richer than the liquid at {fraction_text(liquid)}; give the curve, feeds "
           + "and purities as fractions of the liquid that's more volatile there"
+      :beyond_precision => "the compositions are too close together to calculate with"
     }
   }
 }

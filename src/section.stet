@@ -1,0 +1,54 @@
+// The material balance over a stretch of the column that no feed enters. Molar overflow is
+// constant, so its flows are the same between any two of its trays.
+import ./curve { Point }
+import ./separation { Separation }
+
+pub type Section {
+  pub readonly net_flow: F64,   // The vapor going up, less the liquid coming down.
+  pub readonly net_light: F64,  // The same, counting just the liquid that's recovered at the top.
+  distillate_flow: F64,
+  vapor_fed_above: F64,
+}
+
+// `is_above` says of each feed whether it enters above the section.
+pub fn Section.new(separation: Separation, is_above: [Bool]) -> Section {
+  (distillate, bottoms) = (separation.distillate, separation.bottoms)
+  var section = Section {
+    net_flow: -bottoms.flow,
+    net_light: -bottoms.flow * bottoms.fraction,
+    distillate_flow: distillate.flow,
+    vapor_fed_above: 0.0,
+  }
+
+  for at, feed in separation.feeds {
+    if is_above[at] {
+      section.vapor_fed_above += (1.0 - feed.q) * feed.flow
+    } else {
+      section.net_flow += feed.flow
+      section.net_light += feed.flow * feed.fraction
+    }
+  }
+
+  // Summing from the bottom would lose a small distillate to rounding.
+  if not is_above.has(true) {
+    section.net_flow = distillate.flow
+    section.net_light = distillate.flow * distillate.fraction
+  }
+
+  section
+}
+
+// The section between the lowest feed and the reboiler.
+pub fn Section.stripping(separation: Separation) -> Section {
+  Section(separation, List.filled(separation.feeds.size, true))
+}
+
+// The reflux ratio at which this much vapor rises through the section.
+pub fn Section.reflux_for(self, vapor_flow: F64) -> F64 {
+  (vapor_flow + @vapor_fed_above) / @distillate_flow - 1.0
+}
+
+// The reflux ratio at which the section's operating line goes through this point.
+pub fn Section.reflux_through(self, point: Point) -> F64 {
+  @reflux_for((@net_light - @net_flow * point.liquid) / (point.vapor - point.liquid))
+}
