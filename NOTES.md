@@ -19,3 +19,15 @@
 5. The fitted curve goes through my measurements, never falls, and has no bump or azeotrope that
    they don't show.
 6. The reflux that's called cheapest costs no more a year than any other that was compared.
+
+## Other rules
+- Stepping starts at the reboiler, so the bottoms are exactly as asked, and the spare part of a tray
+  shows as a top vapor that's a little richer than asked.
+- Reflux that's within a billionth of the minimum (times one plus the minimum) counts as the
+  minimum, and a purity within 1e-12 of an azeotrope counts as at it.
+- A reflux that needs over 100,000 trays gets no design.
+- Each feed has to lie strictly between the two purities, and neither purity may be 0 or 1.
+- A feed's flow is from 1e-9 to 1e12, and its q from -10 to 10.
+- If several azeotropes are in the way, the one that's nearest the mixed feeds is named.
+- The curve's rows may be in any order, and a repeated row counts once. A curve whose y falls as x
+  rises, or that gives one x two y's, is refused and not smoothed.

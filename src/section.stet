@@ -1,6 +1,7 @@
 // The material balance over a stretch of the column that no feed enters. Molar overflow is
 // constant, so its flows are the same between any two of its trays.
 import ./curve { Point }
+import ./feed { Feed }
 import ./separation { Separation }
 
 pub type Section {
@@ -41,6 +42,24 @@ pub fn Section.new(separation: Separation, is_above: [Bool]) -> Section {
 // The section between the lowest feed and the reboiler.
 pub fn Section.stripping(separation: Separation) -> Section {
   Section(separation, List.filled(separation.feeds.size, true))
+}
+
+pub fn Section.vapor_flow(self, reflux: F64) -> F64 {
+  (reflux + 1.0) * @distillate_flow - @vapor_fed_above
+}
+
+fn Section.liquid_flow(self, reflux: F64) -> F64 { @vapor_flow(reflux) - @net_flow }
+
+// The operating line: the liquid that comes down past this vapor on its way up.
+pub fn Section.liquid_passing(self, vapor: F64, reflux: F64) -> F64 {
+  vapor - (@net_light - @net_flow * vapor) / @liquid_flow(reflux)
+}
+
+// The vapor at which the operating line climbs through the feed's q-line, or none if it leads away.
+pub fn Section.vapor_at_q_line(self, feed: Feed, reflux: F64) -> F64? {
+  weight = feed.q / @liquid_flow(reflux)
+  approach = 1.0 + weight * @net_flow
+  if approach > 0.0 { (feed.fraction + weight * @net_light) / approach } else { none }
 }
 
 // The reflux ratio at which this much vapor rises through the section.

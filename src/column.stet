@@ -1,0 +1,104 @@
+// Steps off trays by the McCabe-Thiele method.
+//
+// The staircase climbs from the reboiler. That takes as many stages as coming down from the top,
+// but its last, partial step is always a tray, so no feed is ever left for the reboiler.
+import ./curve { Fraction, Point }
+import ./minimum_reflux { Minimum }
+import ./section { Section }
+import ./separation { Separation }
+
+// The count grows without bound near a pinch, so stepping has to stop somewhere.
+const tray_limit = 100_000
+
+// The minimum has rounding errors, so a reflux that's this close to it counts as equal.
+const reflux_margin = 1e-9
+
+pub type Column { pub readonly separation: Separation, pub readonly minimum: Minimum }
+
+pub data Design {
+  reflux: F64,
+  trays: List<Point>,  // What leaves each tray. Tray 1, at the top, comes first.
+  reboiler: Point,
+  feed_trays: List<Int>,  // For each feed, the number of the tray that it enters.
+}
+
+pub type NoDesign = too_little_reflux | too_many_trays(limit: Int) | beyond_precision
+
+pub NoDesign is Shown {
+  fn text(self) -> Text {
+    match self {
+      :too_little_reflux => "at or below the minimum"
+      :too_many_trays(limit) => "needs over {limit.with_commas()} trays"
+      :beyond_precision => "the steps are too small to calculate"
+    }
+  }
+}
+
+pub fn Column.new(take separation: Separation) -> Column {
+  minimum = minimum_reflux.find(separation)
+  Column { separation, minimum }
+}
+
+// Every reflux up to this one is refused.
+pub fn Column.highest_refused(self) -> F64 {
+  @minimum.ratio + reflux_margin * (1.0 + @minimum.ratio)
+}
+
+pub fn Column.design(self, reflux: F64, max_trays: Int = tray_limit) -> Design {
+  if not (reflux > @highest_refused()) { fail NoDesign.too_little_reflux }
+
+  entries = entry_vapors(@separation, reflux)
+  reboiler = @separation.curve.point_at(@separation.bottoms.fraction)
+
+  // Trays are counted from the bottom here. Each feed starts on the lowest, and moves up with the
+  // staircase until it reaches its entry or the top.
+  var trays = List<Point>(), levels = List.filled(@separation.feeds.size, 1), below = reboiler
+  loop {
+    section = Section(@separation, levels.map(level => level > trays.size))
+    tray = step_up(@separation, section, reflux, below)
+    trays.push(tray)
+    if tray.vapor >= @separation.distillate.fraction { break }
+    if trays.size >= max_trays { fail NoDesign.too_many_trays(max_trays) }
+
+    for at in 0..levels.size {
+      if levels[at] == trays.size and tray.vapor < entries[at] { levels[at] += 1 }
+    }
+
+    below = tray
+  }
+
+  feed_trays = levels.map(level => trays.size + 1 - level)
+  Design { reflux, trays: trays.reversed(), reboiler, feed_trays }
+}
+
+// One step of the staircase: across to the operating line, and up to the curve.
+fn step_up(separation: Separation, section: Section, reflux: F64, below: Point) -> Point {
+  liquid =
+    Fraction.of(section.liquid_passing(below.vapor, reflux)) else fail NoDesign.beyond_precision
+  if liquid <= below.liquid { fail NoDesign.beyond_precision }
+  separation.curve.point_at(liquid)
+}
+
+// For each feed, the vapor composition at which the operating lines on its two sides cross. Above
+// that, the line that has the feed below it makes the longer step. The feeds' order depends on the
+// reflux when their q-lines cross, so this follows the lines up to see which comes next.
+fn entry_vapors(separation: Separation, reflux: F64) -> List<F64> {
+  feeds = separation.feeds
+  var entries = List.filled(feeds.size, 0.0), is_above = List.filled(feeds.size, true)
+  for _ in feeds {
+    section = Section(separation, is_above)
+    var next: Int? = none, lowest = F64.infinity()
+    for at, feed in feeds {
+      if is_above[at] and section.vapor_at_q_line(feed, reflux) is some(vapor) and vapor < lowest {
+        next = at
+        lowest = vapor
+      }
+    }
+
+    entering = next else fail NoDesign.beyond_precision
+    entries[entering] = lowest
+    is_above[entering] = false
+  }
+
+  entries
+}

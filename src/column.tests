@@ -1,0 +1,197 @@
+import ./feed { Feed }
+import ./samples { Job, Percent, curve_of, ethanol_water, ideal_curve, ideal_vapor }
+
+fn ideal_column(feeds: [Feed], distillate: F64, bottoms: F64) -> Column {
+  Column(Separation(ideal_curve(2.5), feeds, distillate, bottoms))
+}
+
+const half_and_half = Feed { flow: 100.0, fraction: 0.5 }
+
+test "a textbook column, stepped down from the top on the exact curve, has as many stages" {
+  reflux = each(1.11, 1.2, 1.5, 2.0, 3.0, 10.0)
+  var vapor = 0.95, stages = 1
+  loop {
+    liquid = ideal_vapor(1.0 / 2.5, vapor)
+    if liquid <= 0.05 { break }
+    rectifying = (reflux * liquid + 0.95) / (reflux + 1.0)
+    stripping = ((reflux + 2.0) * liquid - 0.05) / (reflux + 1.0)
+    vapor = min(rectifying, stripping)
+    stages += 1
+  }
+
+  expect ideal_column([half_and_half], 0.95, 0.05).design(reflux).trays.size == stages - 1
+}
+
+test "at total reflux, the count is Fenske's, rounded up" {
+  impurity = each(0.1, 0.01, 0.001, 1e-6)
+  stages = 2.0 * ((1.0 - impurity) / impurity).ln() / 2.5.ln()
+  design = ideal_column([half_and_half], 1.0 - impurity, impurity).design(1e12)
+  expect F64(design.trays.size + 1) == stages.ceil()
+}
+
+test "reflux at or below the minimum gets no design, whichever way the minimum was rounded" {
+  for percent in 71..100 {
+    // On paper, the minimum is (distillate - 0.7) / (0.7 - 0.5).
+    (distillate, minimum) = (F64(percent) / 100.0, F64(percent - 70) / 20.0)
+    curve = curve_of([(0.2, 0.45), (0.5, 0.7), (0.8, 0.95)])
+    column = Column(Separation(curve, [half_and_half], distillate, 0.05))
+    for reflux in [minimum, minimum * 0.999, 0.0, -1.0, F64.nan()] {
+      expect column.design(reflux) fails :too_little_reflux
+    }
+
+    expect column.design(minimum + 1e-6).trays[0].vapor >= distillate
+  }
+}
+
+test "a feed still enters a tray when the reboiler alone would do" {
+  design = ideal_column([half_and_half], 0.6, 0.45).design(1.0)
+  expect design.reboiler.vapor > 0.6
+  expect design.trays.size == 1 and design.feed_trays == [1]
+}
+
+test "a feed that's barely richer than the bottoms enters the lowest tray" {
+  feeds = [Feed { flow: 100.0, fraction: 0.051 }, half_and_half]
+  design = ideal_column(feeds, 0.95, 0.05).design(3.0)
+  expect design.feed_trays[0] == design.trays.size
+}
+
+test "a feed that's split in two gives the same column" {
+  half = Feed { flow: 50.0, fraction: 0.5 }
+  whole = ideal_column([half_and_half], 0.95, 0.05).design(1.5)
+  split = ideal_column([half, half], 0.95, 0.05).design(1.5)
+  expect split.trays.size == whole.trays.size
+  expect split.feed_trays == whole.feed_trays + whole.feed_trays
+}
+
+test "a lean liquid enters above a richer vapor" {
+  feeds = [Feed { flow: 100.0, fraction: 0.5, q: 0.0 }, Feed { flow: 100.0, fraction: 0.48 }]
+  design = ideal_column(feeds, 0.98, 0.02).design(2.2)
+  expect design.feed_trays[1] < design.feed_trays[0]
+}
+
+test "stepping stops when there would be no end of trays" {
+  column = Column(Separation(ideal_curve(1.00001), [half_and_half], 0.99, 0.01))
+  expect column.design(1e9) fails :too_many_trays(100_000)
+}
+
+// Starts the column up full of feed, with the design's flows, and runs it until it settles. Returns
+// the distillate and the bottoms. It knows nothing of operating lines.
+fn run_column(separation: Separation, design: Design) -> (F64, F64) {
+  count = design.trays.size
+  returned = design.reflux * separation.distillate.flow
+  var liquids = List.filled(count + 1, separation.feeds[0].fraction)
+  for _ in 0..20_000 {
+    vapors = liquids.map(liquid => separation.curve.vapor_over(liquid))
+    var down = returned, up = returned + separation.distillate.flow, above = vapors[0]
+    for at in 0..count {
+      var gain = down * above - up * vapors[at]
+      for index, feed in separation.feeds {
+        if design.feed_trays[index] != at + 1 { continue }
+        gain += feed.flow * feed.fraction
+        down += feed.q * feed.flow
+        up -= (1.0 - feed.q) * feed.flow
+      }
+
+      above = liquids[at]
+      liquids[at] += (gain + up * vapors[at + 1] - down * liquids[at]) / 5000.0
+    }
+
+    liquids[count] += (down * above - up * vapors[count] - (down - up) * liquids[count]) / 5000.0
+  }
+
+  (separation.curve.vapor_over(liquids[0]), liquids[count])
+}
+
+test "a column that's built and run as designed makes both purities, and one tray less doesn't" {
+  feeds = [
+    Feed { flow: 60.0, fraction: 0.15, q: each(1.3, 0.5) },
+    Feed { flow: 40.0, fraction: 0.5, q: each(1.0, -0.2) },
+  ]
+  column = Column(Separation(ethanol_water(), feeds, 0.8, 0.02))
+  design = column.design(1.5 * column.minimum.ratio)
+  (distillate, bottoms) = run_column(column.separation, design)
+  expect distillate >= 0.8 and bottoms <= 0.02
+
+  feed_trays = design.feed_trays.map(tray => tray - 1)
+  shorter = Design { ..design, trays: design.trays[1..], feed_trays }
+  expect run_column(column.separation, shorter).0 < 0.8
+}
+
+// The model: the liquid that passes this vapor, when the feeds in the bits of `above` enter higher
+// up. It's none if a flow would be negative.
+fn model_liquid(separation: Separation, reflux: F64, above: Int, vapor: F64) -> F64? {
+  top = separation.distillate
+  var down = reflux * top.flow, up = down + top.flow, light = top.flow * top.fraction
+  for at, feed in separation.feeds {
+    if ((above >> at) & 1) == 0 { continue }
+    down += feed.q * feed.flow
+    up -= (1.0 - feed.q) * feed.flow
+    light -= feed.flow * feed.fraction
+  }
+
+  if down > 0.0 and up > 0.0 { (up * vapor - light) / down } else { none }
+}
+
+// The richest vapor that this many trays can give, over every choice of feed trays.
+fn best_vapor(separation: Separation, reflux: F64, tray_count: Int) -> F64 {
+  all_feeds = (1 << separation.feeds.size) - 1
+
+  // For each set of feeds that's still to enter, this is the richest vapor so far.
+  var best = List.filled(all_feeds + 1, 0.0)
+  best[all_feeds] = separation.curve.vapor_over(separation.bottoms.fraction)
+  for _ in 0..tray_count {
+    var next = List.filled(all_feeds + 1, 0.0)
+    for above, vapor in best {
+      liquid = model_liquid(separation, reflux, above, vapor) else continue
+      if vapor == 0.0 or liquid < 0.0 { continue }
+      for left in 0..=all_feeds {
+        if (left & above) != left { continue }
+        next[left] = max(next[left], separation.curve.vapor_over(min(liquid, 1.0)))
+      }
+    }
+
+    best = next
+  }
+
+  best[0]
+}
+
+test "every tray balances, and no other feed trays do better" (job: Job, excess: Percent) {
+  column = Column(job.separation())
+  separation = column.separation
+  reflux = column.minimum.ratio + (1.0 + column.minimum.ratio) * F64(excess * excess) / 2000.0
+  design = column.design(reflux, max_trays: 500) catch :too_many_trays(_) {
+    expect best_vapor(separation, reflux, 500) < separation.distillate.fraction
+    return
+  }
+
+  count = design.trays.size
+  expect design.feed_trays.size == separation.feeds.size
+  expect design.feed_trays.all(tray => 1 <= tray <= count)
+
+  stages = design.trays + [design.reboiler]
+  for at, tray in design.trays {
+    var above = 0
+    for index, entered in design.feed_trays {
+      if entered <= at + 1 { above += 1 << index }
+    }
+
+    liquid = model_liquid(separation, reflux, above, stages[at + 1].vapor)
+    expect liquid is some(expected) and tray.liquid.is_near(expected, 1e-9)
+    expect tray.vapor == separation.curve.vapor_over(tray.liquid)
+  }
+
+  expect design.trays[0].vapor >= separation.distillate.fraction
+  expect design.trays[0].vapor.is_near(best_vapor(separation, reflux, count), 1e-7)
+  if count > 1 {
+    expect best_vapor(separation, reflux, count - 1) < separation.distillate.fraction + 1e-9
+  }
+}
+
+test "a curve that hugs the diagonal really needs more trays than the limit" {
+  curve = curve_of([(0.01, 0.02), (0.02, ideal_vapor(1.5, 0.02))])
+  column = Column(Separation(curve, [Feed { flow: 1.0, fraction: 0.01392, q: 0.0 }], 0.996, 0.004))
+  reflux = 1.0005 * column.minimum.ratio
+  expect column.design(reflux) fails :too_many_trays(_)
+  expect best_vapor(column.separation, reflux, tray_limit) < 0.996
+}
