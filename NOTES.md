@@ -31,3 +31,6 @@
 - If several azeotropes are in the way, the one that's nearest the mixed feeds is named.
 - The curve's rows may be in any order, and a repeated row counts once. A curve whose y falls as x
   rises, or that gives one x two y's, is refused and not smoothed.
+- The minimum reflux is printed rounded down, so that the printed figure gets no design either.
+- With no `--reflux`, a minimum below 0.01 gets ratios from 0.02 to 2 in place of its multiples.
+- Each part of a cost is rounded to a whole unit. Of two equal totals, the lower reflux is cheapest.

@@ -2,20 +2,28 @@
 import cli
 import io
 import system
-import ./curve { Curve, Fraction }
+import ./column { Column }
+import ./comparison { Reflux }
+import ./costs { Hours, LatentHeat, Price, Rates }
+import ./curve { Fraction }
 import ./curve_file
 import ./feed { Feed }
-import ./minimum_reflux
 import ./report
 import ./separation { Separation }
 
 // Plans a two-liquid distillation column by the McCabe-Thiele method. Compositions are mole
 // fractions of the liquid that's recovered at the top.
 data Options {
-  curve: cli.File,  // CSV with the liquid's composition in column x and the vapor's in column y
-  feeds: Feeds,  // kmol/h, composition, and liquid share (1 if left out); one for each feed
+  curve: cli.File,  // CSV with the liquid's composition in column x and the vapor's in y
+  feeds: Feeds,  // kmol/h, composition and q, which is 1 if left out
   distillate: Fraction,  // the composition wanted at the top
   bottoms: Fraction,  // the composition wanted at the bottom
+  refluxes: List<Reflux>,  // a ratio to compare, such as 2.5, or 1.3x for 1.3 times the minimum
+  tray_price: Price = 5000.0,  // the yearly cost of one tray
+  heating_price: Price = 10.0,  // the cost of a GJ at the reboiler
+  cooling_price: Price = 0.5,  // the cost of a GJ at the condenser
+  latent_heat: LatentHeat = 35.0,  // the heat that boils the mixture, in kJ/mol
+  hours: Hours = 8000.0,  // the hours of running in a year
 } where bottoms < distillate, "--distillate has to be above --bottoms"
 
 type Feeds = List<Feed> where it.size > 0
@@ -25,6 +33,17 @@ Options is cli.Cli {
   feeds as "-f --feed FLOW,Z,Q"
   distillate as "-d --distillate X"
   bottoms as "-b --bottoms X"
+  refluxes as "-r --reflux R"
+}
+
+fn Options.rates(self) -> Rates {
+  Rates {
+    tray_price: @tray_price,
+    heating_price: @heating_price,
+    cooling_price: @cooling_price,
+    latent_heat: @latent_heat,
+    hours: @hours,
+  }
 }
 
 // Each case holds the message for the user.
@@ -33,15 +52,16 @@ type Failure = no_design(Text) | bad_input(Text) | lost_output(Text)
 fn run(options: Options) {
   text = io.read_text(options.curve.path()) catch e { fail Failure.bad_input(e.unquoted()) }
   curve = curve_file.parse(text) catch e { fail Failure.bad_input("{options.curve.text()}: {e}") }
-  output = report_on(curve, options) catch e { fail Failure.no_design("{e}") }
+  column = Column(Separation(curve, options.feeds, options.distillate, options.bottoms)) catch e {
+    fail Failure.no_design("{e}")
+  }
+
+  choices = comparison.compare(column, options.refluxes, options.rates())
+  best = comparison.cheapest(choices) else fail Failure.no_design(report.no_design(column, choices))
+  output = report.text(column, options.rates(), choices, best)
   io.with_stdout(add => add(output)) catch e {
     fail Failure.lost_output("the output is incomplete: {e}")
   }
-}
-
-fn report_on(take curve: Curve, options: Options) -> Text {
-  separation = Separation(curve, options.feeds, options.distillate, options.bottoms)
-  report.text(separation, minimum_reflux.find(separation))
 }
 
 fn report_error(exit_code: u8, message: Str) -> u8 {

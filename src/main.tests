@@ -2,6 +2,7 @@
 import server/scenarios { CommandResult, run_command, start_command, write_file }
 
 const ethanol_water: Str = embed "../examples/ethanol-water.csv"
+const two_feeds_report: Str = embed "../test/two-feeds.out"
 const job = "--feed 100,0.3 --distillate 0.8 --bottoms 0.02"
 
 fn with_tool(scene: fn()) {
@@ -12,15 +13,45 @@ fn refusal(exit_code: u8, message: Str) -> CommandResult {
   CommandResult { exit_code, stderr: "trays: {message}\n" }
 }
 
-test "the report begins with the curve and the streams" with scenarios {
+test "the whole report, for two feeds" with scenarios {
   with_tool(() => {
-    expect run_command("ethanol.csv {job} -f 20,0.1,0").stdout.starts_with("""
-      Curve           15 measured mixtures, with an azeotrope at 0.8943
-      Feed 1          100.0 kmol/h at 0.3000, q = 1
-      Feed 2          20.0 kmol/h at 0.1000, q = 0
-      Distillate      37.9 kmol/h at 0.8000
-      Bottoms         82.1 kmol/h at 0.0200
-      """)
+    expect run_command("ethanol.csv -f 60,0.15 -f 40,0.5,0 -d 0.75 -b 0.02 -r 0.5 -r 1.5x -r 3")
+      == CommandResult { stdout: two_feeds_report }
+  })
+}
+
+test "each price and rate is used" with scenarios {
+  with_tool(() => {
+    prices = "--tray-price 100 --heating-price 2 --cooling-price 1 --latent-heat 36 --hours 1000"
+    report = run_command("ethanol.csv -f 100,0.3,0.5 -d 0.5 -b 0.1 -r 3 {prices}").stdout
+
+    // 200 kmol/h is condensed and 150 boiled, and each kmol/h takes 36 GJ a year.
+    row = report.lines().first_where(line => line.ends_with("cheapest")) else panic("one is")
+    expect row.words().list()[2..]
+      == ["1", "1", "1500.0", "100", "10,800", "7,200", "18,100", "cheapest"]
+  })
+}
+
+test "reflux at or below the minimum gets no design" with scenarios {
+  with_tool(() => {
+    // The minimum is (0.7 - 0.4704) / (0.4704 - 0.1238), which is 0.66244.
+    expect run_command("ethanol.csv -f 100,0.1238 -d 0.7 -b 0.02 -r 1x -r 0.5") == refusal(
+      1,
+      "no design at reflux 0.5000 (at or below the minimum) or 0.6624 (at or below the minimum); "
+        + "the minimum reflux is 0.6624",
+    )
+  })
+}
+
+test "the minimum that's printed is refused, and the next figure up isn't" with scenarios {
+  with_tool(() => {
+    for distillate in ["0.6", "0.65", "0.7", "0.75", "0.8", "0.85"] {
+      command = "ethanol.csv -f 100,0.3 -d {distillate} -b 0.02"
+      printed = run_command("{command} -r 0").stderr.trim().cut_last(' ').1 else panic("it's last")
+      minimum = printed.to_float() else panic("it's a number")
+      expect run_command("{command} -r {minimum}").exit_code == 1
+      expect run_command("{command} -r {minimum + 0.0001}").exit_code == 0
+    }
   })
 }
 
@@ -54,6 +85,9 @@ test "a wrong option is named" with scenarios {
       ("-f 100,30 -d 0.8 -b 0.02", "must be FLOW,Z or FLOW,Z,Q"),
       ("-f 100,0.3 -d 80 -b 0.02", "must be a mole fraction from 0 to 1"),
       ("-f 100,0.3 -d 0.02 -b 0.8", "--distillate has to be above --bottoms"),
+      ("{job} -r lots", "must be a ratio such as 2.5"),
+      ("{job} --tray-price -1", "can't be negative"),
+      ("{job} --hours 9000", "at most a leap year's 8784"),
     ] {
       outcome = run_command("ethanol.csv {options}")
       expect outcome.exit_code == 2 and outcome.stdout == ""

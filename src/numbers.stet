@@ -5,6 +5,13 @@ pub fn places_for(fraction: F64) -> Int { places_to_show(min(fraction, 1.0 - fra
 
 pub fn fraction_text(fraction: F64) -> Text { fraction.to_fixed(places_for(fraction)) }
 
+pub fn ratio_text(ratio: F64) -> Text { ratio.to_fixed(4) }
+
+pub fn ratio_text_down(ratio: F64) -> Text {
+  whole = ratio.floor()
+  ratio_text(whole + ((ratio - whole) * 1e4).floor() / 1e4)
+}
+
 // A flow or a heat duty, with three digits and at least one decimal place.
 pub fn amount_text(amount: F64) -> Text { amount.to_fixed(places_to_show(amount, 1)) }
 
@@ -21,3 +28,4 @@ expect fraction_text(0.00001234) == "0.0000123"
 expect fraction_text(1.0) == "1.0000"
 expect amount_text(1234.56) == "1234.6"
 expect amount_text(0.012345) == "0.0123"
+expect ratio_text(1.23456) == "1.2346" and ratio_text_down(1.23456) == "1.2345"

@@ -1,13 +1,29 @@
 // The text that the command prints.
 import unicode
-import ./curve { Curve }
+import ./column { Column, Design }
+import ./comparison { Choice, Outcome, Priced }
+import ./costs { Rates }
+import ./curve { Curve, Point }
 import ./minimum_reflux { Minimum }
-import ./numbers { amount_text, fraction_text }
+import ./numbers { amount_text, fraction_text, places_for, ratio_text, ratio_text_down }
 import ./separation { Separation, Stream }
 
-pub fn text(separation: Separation, minimum: Minimum) -> Text { summary(separation, minimum) }
+pub fn text(column: Column, rates: Rates, choices: [Choice], best: Priced) -> Text {
+  [
+    summary(column),
+    cost_table(column, rates, choices, best),
+    tray_table(column.separation, best.design),
+  ].join("\n")
+}
 
-fn summary(separation: Separation, minimum: Minimum) -> Text {
+// Says why none of the choices has a design.
+pub fn no_design(column: Column, choices: [Choice]) -> Text {
+  reasons = choices.map(choice => "{ratio_text(choice.ratio)} ({reason_text(choice.outcome)})")
+  "no design at reflux {reasons.join(" or ")}; the minimum reflux is {minimum_text(column)}"
+}
+
+fn summary(column: Column) -> Text {
+  separation = column.separation
   var rows: List<List<Text>> = [["Curve", curve_summary(separation.curve)]]
   for at, feed in separation.feeds {
     stream = stream_text(Stream { flow: feed.flow, fraction: feed.fraction })
@@ -16,9 +32,12 @@ fn summary(separation: Separation, minimum: Minimum) -> Text {
 
   rows.push(["Distillate", stream_text(separation.distillate)])
   rows.push(["Bottoms", stream_text(separation.bottoms)])
-  rows.push(["Minimum reflux", "{minimum.ratio.to_fixed(4)}, {limit_text(separation, minimum)}"])
+  rows.push(["Minimum reflux", "{minimum_text(column)}, {limit_text(separation, column.minimum)}"])
   unicode.format_table(rows, [])
 }
+
+// This rounds down, so that the figure that's printed is itself refused.
+fn minimum_text(column: Column) -> Text { ratio_text_down(column.highest_refused()) }
 
 fn limit_text(separation: Separation, minimum: Minimum) -> Text {
   match minimum.limit {
@@ -34,6 +53,74 @@ fn limit_text(separation: Separation, minimum: Minimum) -> Text {
       }
     }
   }
+}
+
+fn cost_table(column: Column, rates: Rates, choices: [Choice], best: Priced) -> Text {
+  var rows: List<List<Text>> = [
+    [
+      "Reflux", "R/Rmin", "Trays", "Feed tray", "Reboiler kW", "Tray cost", "Heating", "Cooling",
+      "Total",
+    ],
+  ]
+  for choice in choices {
+    multiple = choice.ratio / column.minimum.ratio
+    var row: List<Text> = [
+      ratio_text(choice.ratio),
+      if multiple.is_finite() { multiple.to_fixed(2) } else { "-" },
+    ]
+    if choice.outcome is :priced(priced) {
+      row.append(cost_cells(priced, rates))
+      if choice.ratio == best.design.reflux { row.push("cheapest") }
+    } else {
+      row.grow_to(rows[0].size, "-")
+      row.push("no design: {reason_text(choice.outcome)}")
+    }
+
+    rows.push(row)
+  }
+
+  "Yearly costs, at {rates.tray_price} a tray, {rates.heating_price} a GJ of heating and "
+    + "{rates.cooling_price} a GJ of cooling,\n"
+    + "for {rates.hours} hours with a latent heat of {rates.latent_heat} kJ/mol:\n\n"
+    + unicode.format_table(rows, List.filled(rows[0].size, unicode.Align.right))
+}
+
+fn cost_cells(priced: Priced, rates: Rates) -> List<Text> {
+  [
+    "{priced.design.trays.size}",
+    priced.design.feed_trays.map(tray => "{tray}").join(", "),
+    amount_text(rates.kilowatts(priced.boiled)),
+    priced.cost.trays.with_commas(),
+    priced.cost.heating.with_commas(),
+    priced.cost.cooling.with_commas(),
+    priced.cost.total().with_commas(),
+  ]
+}
+
+fn reason_text(outcome: Outcome) -> Text {
+  match outcome {
+    :no_design(reason) => "{reason}"
+    :too_costly => "the cost is too large to count"
+    :priced(_) => panic("only a choice with no design has a reason")
+  }
+}
+
+fn tray_table(separation: Separation, design: Design) -> Text {
+  places = max(places_for(separation.distillate.fraction), places_for(separation.bottoms.fraction))
+  var rows: List<List<Text>> = [["Tray", "Liquid x", "Vapor y"]]
+  for at, tray in design.trays { rows.push(stage_cells("{at + 1}", tray, places)) }
+  for at, tray in design.feed_trays { rows[tray].push("<- feed {at + 1}") }
+  rows.push(stage_cells("Reboiler", design.reboiler, places))
+
+  "At reflux {ratio_text(design.reflux)}, {design.trays.size.with_noun("ideal tray")} between a "
+    + "total condenser and the reboiler:\n\n"
+    + unicode.format_table(rows, [:right, :right, :right])
+    + "\nThe count is rounded up, so tray 1's vapor may be richer than was asked for.\n"
+    + "Real trays fall short of equilibrium, so divide the count by their efficiency.\n"
+}
+
+fn stage_cells(name: Str, stage: Point, places: Int) -> List<Text> {
+  [name, stage.liquid.to_fixed(places), stage.vapor.to_fixed(places)]
 }
 
 fn stream_text(stream: Stream) -> Text {

@@ -19,5 +19,6 @@ expect() {
 printf 'x,y\n0.2,0.5\n0.5,0.7\n0.8,0.8\n' > curve.csv
 expect 0 'an azeotrope at 0.8000' curve.csv -f 100,0.3 -d 0.7 -b 0.05
 expect 1 'beyond the azeotrope at 0.8000' curve.csv -f 100,0.3 -d 0.9 -b 0.05
+expect 1 'at or below the minimum' curve.csv -f 100,0.3 -d 0.7 -b 0.05 -r 1x
 expect 2 'no such file or folder' missing.csv -f 100,0.3 -d 0.7 -b 0.05
 expect 0 'usage' --help
