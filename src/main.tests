@@ -68,6 +68,21 @@ test "the report says what sets the minimum reflux" with scenarios {
   })
 }
 
+test "a purity outside the measured mixtures gets a warning" with scenarios {
+  with_tool(() => {
+    write_file("middle.csv", "x,y\n0.2,0.4\n0.7,0.85\n")
+    for (purities, is_above, is_below) in [
+      ("-d 0.7 -b 0.2", false, false),
+      ("-d 0.9 -b 0.2", true, false),
+      ("-d 0.7 -b 0.1", false, true),
+    ] {
+      report = run_command("middle.csv -f 100,0.4 {purities}").stdout
+      expect report.contains("no mixture above x = 0.7000 was measured") == is_above
+      expect report.contains("no mixture below x = 0.2000 was measured") == is_below
+    }
+  })
+}
+
 test "a purity beyond the azeotrope is refused with its composition" with scenarios {
   with_tool(() => {
     expect run_command("ethanol.csv -f 100,0.3 -d 0.95 -b 0.02") == refusal(

@@ -33,7 +33,28 @@ fn summary(column: Column) -> Text {
   rows.push(["Distillate", stream_text(separation.distillate)])
   rows.push(["Bottoms", stream_text(separation.bottoms)])
   rows.push(["Minimum reflux", "{minimum_text(column)}, {limit_text(separation, column.minimum)}"])
+  for warning in warnings(separation) { rows.push(["Warning", warning]) }
   unicode.format_table(rows, [])
+}
+
+// Past the outermost mixtures, the fit just heads for the pure liquid, and could miss an azeotrope.
+fn warnings(separation: Separation) -> List<Text> {
+  segments = separation.curve.segments
+  (leanest, richest) = (segments[0].end.liquid, segments[segments.size - 1].start.liquid)
+  var found = List<Text>()
+  if separation.distillate.fraction > richest {
+    found.push(
+      "no mixture above x = {fraction_text(richest)} was measured, so the curve there is a guess"
+    )
+  }
+
+  if separation.bottoms.fraction < leanest {
+    found.push(
+      "no mixture below x = {fraction_text(leanest)} was measured, so the curve there is a guess"
+    )
+  }
+
+  found
 }
 
 // This rounds down, so that the figure that's printed is itself refused.
