@@ -45,6 +45,27 @@ pub fn Column.highest_refused(self) -> F64 {
 }
 
 pub fn Column.design(self, reflux: F64, max_trays: Int = tray_limit) -> Design {
+  // Reflux at or below the minimum gets no design, and none beyond the margin is called too little.
+  claim if reflux <= @minimum.ratio { fails NoDesign.too_little_reflux }
+  claim if reflux > @highest_refused() { never fails NoDesign.too_little_reflux }
+
+  // The count is rounded up: the top tray reaches the purity, and no lower one does.
+  claim if succeeds {
+    result.trays.size >= 1 and result.trays[0].vapor >= @separation.distillate.fraction
+  }
+
+  claim if succeeds {
+    every at in 1..result.trays.size { result.trays[at].vapor < @separation.distillate.fraction }
+  }
+
+  claim if succeeds { result.reboiler.liquid == @separation.bottoms.fraction }
+
+  // Each feed enters exactly one tray, and it's one that the column has.
+  claim if succeeds { result.feed_trays.size == @separation.feeds.size }
+  claim if succeeds {
+    every tray in result.feed_trays { 1 <= tray <= result.trays.size }
+  }
+
   if not (reflux > @highest_refused()) { fail NoDesign.too_little_reflux }
 
   entries = entry_vapors(@separation, reflux)
@@ -54,6 +75,9 @@ pub fn Column.design(self, reflux: F64, max_trays: Int = tray_limit) -> Design {
   // staircase until it reaches its entry or the top.
   var trays = List<Point>(), levels = List.filled(@separation.feeds.size, 1), below = reboiler
   loop {
+    invariant every level in levels { 1 <= level <= trays.size + 1 }
+    invariant every tray in trays { tray.vapor < @separation.distillate.fraction }
+
     section = Section(@separation, levels.map(level => level > trays.size))
     tray = step_up(@separation, section, reflux, below)
     trays.push(tray)
@@ -83,6 +107,8 @@ fn step_up(separation: Separation, section: Section, reflux: F64, below: Point) 
 // that, the line that has the feed below it makes the longer step. The feeds' order depends on the
 // reflux when their q-lines cross, so this follows the lines up to see which comes next.
 fn entry_vapors(separation: Separation, reflux: F64) -> List<F64> {
+  claim never fails NoDesign.too_little_reflux
+
   feeds = separation.feeds
   var entries = List.filled(feeds.size, 0.0), is_above = List.filled(feeds.size, true)
   for _ in feeds {

@@ -64,6 +64,22 @@ fn outcome_at(column: Column, ratio: F64, rates: Rates) -> Outcome {
 
 // The design with the lowest yearly cost. Of equal ones, it's the first.
 pub fn cheapest(choices: [Choice]) -> Priced? {
+  claim (result is none) == not choices.any(choice => choice.outcome is :priced(_))
+  claim if result is some(chosen) {
+    any choice in choices {
+      choice.outcome is :priced(priced) and identical(priced, chosen)
+    }
+  }
+
+  claim if result is some(chosen) {
+    every choice in choices {
+      if choice.outcome is :priced(other) {
+        chosen.cost.trays + chosen.cost.heating + chosen.cost.cooling
+          <= other.cost.trays + other.cost.heating + other.cost.cooling
+      }
+    }
+  }
+
   var best: Priced? = none
   for choice in choices {
     :priced(priced) = choice.outcome else continue

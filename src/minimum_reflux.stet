@@ -15,7 +15,8 @@ pub type Limit =
   | no_boilup     // The feeds bring all the vapor, and the reboiler makes none.
   | no_reflux     // Nothing does, as any reflux at all will work.
 
-pub data Minimum { ratio: F64, limit: Limit }
+pub type Ratio = F64 where 0.0 <= it <= F64.max_value()
+pub data Minimum { ratio: Ratio, limit: Limit }
 
 pub fn find(separation: Separation) -> Minimum {
   var minimum = Minimum { ratio: 0.0, limit: :no_reflux }

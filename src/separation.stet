@@ -14,6 +14,12 @@ pub type Separation {
   pub readonly distillate: Stream,
   pub readonly bottoms: Stream,
 }
+  // No column is ever asked to reach or cross an azeotrope, or to make a perfectly pure product.
+  claim every azeotrope in @curve.azeotropes {
+    not (@bottoms.fraction <= azeotrope <= @distillate.fraction)
+  }
+  claim 0.0 < @bottoms.fraction and @distillate.fraction < 1.0
+  claim every feed in @feeds { @bottoms.fraction < feed.fraction < @distillate.fraction }
 
 pub type Product = distillate | bottoms
 
@@ -49,6 +55,15 @@ pub fn Separation.new(
   bottoms: Fraction,
 ) -> Separation {
   require not feeds.is_empty()
+
+  claim if succeeds {
+    result.distillate.fraction == distillate and result.bottoms.fraction == bottoms
+  }
+
+  // The refusal names one of the curve's azeotropes.
+  claim if (old curve).azeotropes.any(azeotrope => bottoms <= azeotrope <= distillate) {
+    fails Impossible.beyond_azeotrope(_, named) and (old curve).azeotropes.has(named)
+  }
 
   mixed = feeds.sum(feed => feed.flow * feed.fraction) / feeds.sum(feed => feed.flow)
   if azeotrope_in_the_way(curve.azeotropes, bottoms, distillate, mixed) is some(azeotrope) {
