@@ -32,5 +32,9 @@
 - The curve's rows may be in any order, and a repeated row counts once. A curve whose y falls as x
   rises, or that gives one x two y's, is refused and not smoothed.
 - The minimum reflux is printed rounded down, so that the printed figure gets no design either.
+- A reflux is printed with every digit that its column was designed for. A ratio is used as given. A
+  multiple of the minimum is first rounded to four places, or to more if that would change it by over
+  0.1%, or its excess over the minimum by over 1%. One that gets no design for being too little is
+  rounded down. Choices that come to the same ratio share a row.
 - With no `--reflux`, a minimum below 0.01 gets ratios from 0.02 to 2 in place of its multiples.
 - Each part of a cost is rounded to a whole unit. Of two equal totals, the lower reflux is cheapest.

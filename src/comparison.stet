@@ -1,6 +1,7 @@
 // Designs and prices a column at each choice of reflux.
 import ./column { Column, Design, NoDesign }
 import ./costs { Rates, TooCostly, YearlyCost }
+import ./numbers { round_ratio_down, round_ratio_within }
 import ./section { Section }
 
 // A reflux as the user gives it: 2.5 for a ratio, or 1.3x for a multiple of the minimum.
@@ -28,16 +29,15 @@ pub data Priced { design: Design, boiled: F64, cost: YearlyCost }
 pub type Outcome = priced(Priced) | no_design(NoDesign) | too_costly
 pub data Choice { ratio: F64, outcome: Outcome }
 
+const usual_multiples = [1.02, 1.05, 1.1, 1.2, 1.3, 1.5, 2.0, 3.0]
+const usual_ratios = [0.02, 0.05, 0.1, 0.2, 0.5, 1.0, 2.0]
+
 // Returns the choices from the least reflux to the most. With none given, it tries the usual ones.
 pub fn compare(column: Column, given: [Reflux], rates: Rates) -> List<Choice> {
-  minimum = column.minimum.ratio
   var ratios = if given.is_empty() {
-    usual_ratios(minimum)
+    usual_refluxes(column.minimum.ratio).map(reflux => reflux.ratio_for(column))
   } else {
-    given.map(reflux => match reflux {
-      :ratio(ratio) => ratio
-      :times_minimum(multiple) => multiple * minimum
-    })
+    given.map(reflux => reflux.ratio_for(column))
   }
 
   ratios.sort()
@@ -46,9 +46,24 @@ pub fn compare(column: Column, given: [Reflux], rates: Rates) -> List<Choice> {
 }
 
 // Multiples of a minimum that's next to nothing would all be much the same.
-fn usual_ratios(minimum: F64) -> List<F64> {
-  if minimum < 0.01 { return [0.02, 0.05, 0.1, 0.2, 0.5, 1.0, 2.0] }
-  [1.02, 1.05, 1.1, 1.2, 1.3, 1.5, 2.0, 3.0].map(multiple => multiple * minimum)
+fn usual_refluxes(minimum: F64) -> List<Reflux> {
+  if minimum < 0.01 { return usual_ratios.map(ratio => Reflux.ratio(ratio)) }
+  usual_multiples.map(multiple => Reflux.times_minimum(multiple))
+}
+
+// A multiple is rounded before its column is designed, so that the figure that's printed is the one
+// that the trays were counted for. Rounding never carries it across the minimum.
+fn Reflux.ratio_for(self, column: Column) -> F64 {
+  match self {
+    :ratio(ratio) => ratio
+    :times_minimum(multiple) => {
+      (exact, refused) = (multiple * column.minimum.ratio, column.highest_refused())
+      if exact <= refused { return round_ratio_down(exact) }
+
+      // Near the minimum, it's the excess over it that sets the tray count.
+      round_ratio_within(exact, min(exact / 1000.0, (exact - refused) / 100.0))
+    }
+  }
 }
 
 fn outcome_at(column: Column, ratio: F64, rates: Rates) -> Outcome {

@@ -55,6 +55,30 @@ test "the minimum that's printed is refused, and the next figure up isn't" with 
   })
 }
 
+test "a column is designed at the very reflux that's printed" with scenarios {
+  with_tool(() => {
+    // 1.05 times the minimum is 0.60074, which takes 23 trays.
+    command = "ethanol.csv -f 1000,0.45 -d 0.74 -b 0.001"
+    report = run_command("{command} -r 1.05x").stdout
+    expect report.contains("At reflux 0.6007, 24 ideal trays")
+    expect run_command("{command} -r 0.6007").stdout == report
+    expect run_command(command).stdout.contains("At reflux 0.6007, 24 ideal trays")
+    expect run_command("{command} -r 0.60074").stdout.contains("At reflux 0.60074, 23 ideal trays")
+  })
+}
+
+test "a reflux is never printed on the wrong side of the minimum" with scenarios {
+  with_tool(() => {
+    // These minimums are 0.65567 and 1.05382.
+    expect run_command("ethanol.csv -f 100,0.3 -d 0.75 -b 0.02 -r 1x") == refusal(
+      1,
+      "no design at reflux 0.6556 (at or below the minimum); the minimum reflux is 0.6556",
+    )
+    expect run_command("ethanol.csv {job} -r 1.05384").stdout.contains("At reflux 1.05384,")
+    expect run_command("ethanol.csv {job} -r 1.00002x").stdout.contains("At reflux 1.0538384,")
+  })
+}
+
 test "the report says what sets the minimum reflux" with scenarios {
   with_tool(() => {
     for (options, line) in [

@@ -1,19 +1,43 @@
 // How numbers are written for people.
 
+const ratio_places = 4
+
 // Enough decimal places to show three digits of the scarcer liquid, and at least four.
 pub fn places_for(fraction: F64) -> Int { places_to_show(min(fraction, 1.0 - fraction), 4) }
 
 pub fn fraction_text(fraction: F64) -> Text { fraction.to_fixed(places_for(fraction)) }
 
-pub fn ratio_text(ratio: F64) -> Text { ratio.to_fixed(4) }
+// A ratio is written in full, since its last digit can cost a tray.
+pub fn ratio_text(ratio: F64) -> Text { exact_text(ratio, ratio_places) }
 
-pub fn ratio_text_down(ratio: F64) -> Text {
-  whole = ratio.floor()
-  ratio_text(whole + ((ratio - whole) * 1e4).floor() / 1e4)
+// The highest ratio of four places that isn't above this one.
+pub fn round_ratio_down(ratio: F64) -> F64 {
+  nearest = ratio.round_to(ratio_places)
+  if nearest <= ratio { return nearest }
+  lower = (nearest - 10.0.powi(-ratio_places)).round_to(ratio_places)
+  if lower <= ratio { lower } else { ratio }  // A huge ratio has no such places.
+}
+
+// Rounds to four places, or to as many more as it takes to stay within `tolerance`.
+pub fn round_ratio_within(ratio: F64, tolerance: F64) -> F64 {
+  for places in ratio_places..=15 {
+    rounded = ratio.round_to(places)
+    if rounded.is_near(ratio, tolerance) { return rounded }
+  }
+
+  ratio
 }
 
 // A flow or a heat duty, with three digits and at least one decimal place.
 pub fn amount_text(amount: F64) -> Text { amount.to_fixed(places_to_show(amount, 1)) }
+
+// Every digit that it takes to read the same number back, and zeros to make up `places`.
+fn exact_text(number: F64, places: Int) -> Text {
+  digits = number.without_exponent()
+  if not number.is_finite() { return digits }
+  (whole, decimals) = digits.cut('.')
+  "{whole}.{(decimals else "").pad_end(places, '0')}"
+}
 
 fn places_to_show(number: F64, at_least: Int) -> Int {
   var places = at_least
@@ -28,4 +52,12 @@ expect fraction_text(0.00001234) == "0.0000123"
 expect fraction_text(1.0) == "1.0000"
 expect amount_text(1234.56) == "1234.6"
 expect amount_text(0.012345) == "0.0123"
-expect ratio_text(1.23456) == "1.2346" and ratio_text_down(1.23456) == "1.2345"
+expect ratio_text(3.0) == "3.0000" and ratio_text(1.23456) == "1.23456"
+expect ratio_text(F64.infinity()) == "Infinity"
+expect round_ratio_down(each(1.2345, 1.23451, 1.23459)) == 1.2345
+expect round_ratio_within(1.234567, 0.1) == 1.2346 and round_ratio_within(1.234567, 1e-5) == 1.23457
+expect round_ratio_within(1e-20, 1e-23) == 1e-20
+
+test "a ratio reads back as it prints" (ratio: F64) {
+  if ratio.is_finite() { expect ratio_text(ratio).to_float() == ratio }
+}

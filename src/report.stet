@@ -5,7 +5,7 @@ import ./comparison { Choice, Outcome, Priced }
 import ./costs { Rates }
 import ./curve { Curve, Point }
 import ./minimum_reflux { Minimum }
-import ./numbers { amount_text, fraction_text, places_for, ratio_text, ratio_text_down }
+import ./numbers { amount_text, fraction_text, places_for, ratio_text, round_ratio_down }
 import ./separation { Separation, Stream }
 
 pub fn text(column: Column, rates: Rates, choices: [Choice], best: Priced) -> Text {
@@ -58,7 +58,7 @@ fn warnings(separation: Separation) -> List<Text> {
 }
 
 // This rounds down, so that the figure that's printed is itself refused.
-fn minimum_text(column: Column) -> Text { ratio_text_down(column.highest_refused()) }
+fn minimum_text(column: Column) -> Text { ratio_text(round_ratio_down(column.highest_refused())) }
 
 fn limit_text(separation: Separation, minimum: Minimum) -> Text {
   match minimum.limit {

@@ -10,18 +10,18 @@ for 8000 hours with a latent heat of 35 kJ/mol:
 
 Reflux  R/Rmin  Trays  Feed tray  Reboiler kW  Tray cost  Heating  Cooling    Total
 0.5000    0.69      -          -            -          -        -        -        -  no design: at or below the minimum
-1.0851    1.50      9       9, 8        360.9     45,000  103,941   10,797  159,738  cheapest
+1.0851    1.50      9       9, 8        360.9     45,000  103,936   10,797  159,733  cheapest
 3.0000    4.15      5       5, 4       1049.5     25,000  302,247   20,712  347,959
 
 At reflux 1.0851, 9 ideal trays between a total condenser and the reboiler:
 
     Tray  Liquid x  Vapor y
-       1    0.7132   0.7600
+       1    0.7132   0.7599
        2    0.6627   0.7308
-       3    0.6139   0.7046
+       3    0.6139   0.7045
        4    0.5632   0.6792
        5    0.4971   0.6528
-       6    0.4114   0.6184
+       6    0.4113   0.6184
        7    0.3032   0.5738
        8    0.1797   0.5175  <- feed 2
        9    0.0778   0.4028  <- feed 1
