@@ -25,6 +25,8 @@
   shows as a top vapor that's a little richer than asked.
 - Reflux that's within a billionth of the minimum (times one plus the minimum) counts as the
   minimum, and a purity within 1e-12 of an azeotrope counts as at it.
+- A job is refused if the fitted vapor, at a purity or a pinch, is within rounding of its liquid
+  (2e-15 of it). That can happen at high purity on a curve that hugs the diagonal.
 - A reflux that needs over 100,000 trays gets no design.
 - Each feed has to lie strictly between the two purities, and neither purity may be 0 or 1.
 - A feed's flow is from 1e-9 to 1e12, and its q from -10 to 10.

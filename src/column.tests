@@ -1,5 +1,7 @@
 import ./feed { Feed }
-import ./samples { Job, Percent, curve_of, ethanol_water, ideal_curve, ideal_vapor }
+import ./samples {
+  HardJob, Job, Percent, curve_of, ethanol_water, ideal_curve, ideal_vapor, least_lift,
+}
 
 fn ideal_column(feeds: [Feed], distillate: F64, bottoms: F64) -> Column {
   Column(Separation(ideal_curve(2.5), feeds, distillate, bottoms))
@@ -118,18 +120,25 @@ test "a column that's built and run as designed makes both purities, and one tra
 }
 
 // The model: the liquid that passes this vapor, when the feeds in the bits of `above` enter higher
-// up. It's none if a flow would be negative.
+// up. It's none if a flow would be negative. It balances from the nearer product, so that a trace
+// of impurity isn't rounded away.
 fn model_liquid(separation: Separation, reflux: F64, above: Int, vapor: F64) -> F64? {
-  top = separation.distillate
-  var down = reflux * top.flow, up = down + top.flow, light = top.flow * top.fraction
+  (top, bottom) = (separation.distillate, separation.bottoms)
+  var down = reflux * top.flow, up = down + top.flow
+  var by_top = top.flow * (top.fraction - vapor)
+  var by_bottom = bottom.flow * (vapor - bottom.fraction)
   for at, feed in separation.feeds {
-    if ((above >> at) & 1) == 0 { continue }
-    down += feed.q * feed.flow
-    up -= (1.0 - feed.q) * feed.flow
-    light -= feed.flow * feed.fraction
+    if ((above >> at) & 1) == 0 {
+      by_bottom += feed.flow * (feed.fraction - vapor)
+    } else {
+      down += feed.q * feed.flow
+      up -= (1.0 - feed.q) * feed.flow
+      by_top -= feed.flow * (feed.fraction - vapor)
+    }
   }
 
-  if down > 0.0 and up > 0.0 { (up * vapor - light) / down } else { none }
+  carried = if top.fraction - vapor < vapor - bottom.fraction { by_top } else { by_bottom }
+  if down > 0.0 and up > 0.0 { vapor - carried / down } else { none }
 }
 
 // The richest vapor that this many trays can give, over every choice of feed trays.
@@ -156,9 +165,13 @@ fn best_vapor(separation: Separation, reflux: F64, tray_count: Int) -> F64 {
   best[0]
 }
 
-test "every tray balances, and no other feed trays do better" (job: Job, excess: Percent) {
-  column = Column(job.separation())
-  separation = column.separation
+// `drift` is how far rounding in the lowest trays may have moved the top vapor.
+fn check_design(separation: Separation, excess: Percent, drift: F64 = 0.0) {
+  column = Column(separation) catch :beyond_precision {
+    expect least_lift(separation) < 3e-15
+    return
+  }
+
   reflux = column.minimum.ratio + (1.0 + column.minimum.ratio) * F64(excess * excess) / 2000.0
   design = column.design(reflux, max_trays: 500) catch :too_many_trays(_) {
     expect best_vapor(separation, reflux, 500) < separation.distillate.fraction
@@ -177,15 +190,36 @@ test "every tray balances, and no other feed trays do better" (job: Job, excess:
     }
 
     liquid = model_liquid(separation, reflux, above, stages[at + 1].vapor)
-    expect liquid is some(expected) and tray.liquid.is_near(expected, 1e-9)
+    expect liquid is some(expected) and tray.liquid.is_near(expected, 1e-12 * expected)
     expect tray.vapor == separation.curve.vapor_over(tray.liquid)
   }
 
   expect design.trays[0].vapor >= separation.distillate.fraction
-  expect design.trays[0].vapor.is_near(best_vapor(separation, reflux, count), 1e-7)
+
+  // At high purity, a whole tray gains less than any fixed tolerance.
+  sliver = (stages[0].vapor - stages[1].vapor) / 1000.0 + 1e-14
+  expect design.trays[0].vapor.is_near(
+    best_vapor(separation, reflux, count),
+    min(1e-7 + drift, sliver),
+  )
   if count > 1 {
-    expect best_vapor(separation, reflux, count - 1) < separation.distillate.fraction + 1e-9
+    expect best_vapor(separation, reflux, count - 1)
+      < separation.distillate.fraction + min(1e-9 + drift, sliver)
   }
+}
+
+test "every tray balances, and no other feed trays do better" (job: Job, excess: Percent) {
+  check_design(job.separation(), excess)
+}
+
+test "the feed trays are the best near an azeotrope and at high purity" (
+  job: HardJob,
+  excess: Percent,
+) {
+  // Just above an azeotrope the first steps are tiny, and their last bit grows as the steps do.
+  separation = job.separation()
+  start = separation.curve.point_at(separation.bottoms.fraction)
+  check_design(separation, excess, 1e-13 * start.liquid / (start.vapor - start.liquid))
 }
 
 test "a curve that hugs the diagonal really needs more trays than the limit" {

@@ -9,6 +9,9 @@ import ./curve { Point, Segment }
 import ./section { Section }
 import ./separation { Impossible, Separation }
 
+// Where the vapor is no richer than the liquid by this share, a pinch could be lost in rounding.
+const rounding_error = 2e-15
+
 // What goes wrong at the minimum.
 pub type Limit =
   | pinch(Point)  // An operating line touches the curve here.
@@ -24,8 +27,11 @@ pub fn find(separation: Separation) -> Minimum {
 
   for liquid in possible_pinches(separation) {
     point = separation.curve.point_at(liquid)
+    if point.vapor - point.liquid <= rounding_error * point.liquid {
+      fail Impossible.beyond_precision
+    }
+
     if point.vapor >= separation.distillate.fraction { continue }  // This needs no reflux.
-    if point.vapor <= point.liquid { fail Impossible.beyond_precision }
     minimum.raise_to(best_section(separation, point).reflux_through(point), :pinch(point))
   }
 

@@ -1,5 +1,5 @@
 import ./feed { Feed }
-import ./samples { Job, curve_of, ethanol_water, ideal_curve }
+import ./samples { HardJob, Job, curve_of, ethanol_water, ideal_curve, least_lift }
 
 fn ideal_minimum(feeds: [Feed], distillate: F64, bottoms: F64) -> Minimum {
   find(Separation(ideal_curve(2.5), feeds, distillate, bottoms))
@@ -50,41 +50,74 @@ expect ideal_minimum([Feed { flow: 100.0, fraction: 0.5 }], 0.7, 0.1)
 
 expect ideal_minimum([Feed { flow: 100.0, fraction: 2e-320 }], 0.7, 1e-320) fails :beyond_precision
 
-// The model: whether some choice of feeds above puts an operating line below this liquid's vapor.
-fn can_pass(separation: Separation, reflux: F64, liquid: F64) -> Bool {
-  top = separation.distillate
+test "a pinch that's lost in rounding is refused, and not overlooked" {
+  // This fit closes on the diagonal as 1.25 (1 - x)³, so the minimum is 4 / (27 × 1.25 ×
+  // impurity²).
+  (curve, feeds) = (curve_of([(0.2, 0.7), (0.8, 0.81)]), [Feed { flow: 100.0, fraction: 0.3 }])
+  expect find(Separation(curve, feeds, 0.999, 0.1)).ratio.is_near(118_518.0, 1.0)
+  expect find(
+    Separation(curve, feeds, each(0.999999, 0.9999999, 0.99999999), 0.1)
+  ) fails :beyond_precision
+}
+
+// The model: how far the curve is above the lowest operating line at this liquid, over every choice
+// of feeds above. It balances from the nearer product, so that a trace of impurity isn't rounded
+// away.
+fn clearance(separation: Separation, reflux: F64, liquid: F64) -> F64 {
+  (top, bottom) = (separation.distillate, separation.bottoms)
+  lift = separation.curve.vapor_over(liquid) - liquid
+  var most = -F64.infinity()
   for choice in 0..(1 << separation.feeds.size) {
-    var down = reflux * top.flow, up = down + top.flow, light = top.flow * top.fraction
+    var up = (reflux + 1.0) * top.flow
+    var by_top = top.flow * (top.fraction - liquid)
+    var by_bottom = bottom.flow * (liquid - bottom.fraction)
     for at, feed in separation.feeds {
-      if ((choice >> at) & 1) == 0 { continue }
-      down += feed.q * feed.flow
-      up -= (1.0 - feed.q) * feed.flow
-      light -= feed.flow * feed.fraction
+      if ((choice >> at) & 1) == 0 {
+        by_bottom += feed.flow * (feed.fraction - liquid)
+      } else {
+        up -= (1.0 - feed.q) * feed.flow
+        by_top -= feed.flow * (feed.fraction - liquid)
+      }
     }
 
-    if up > 0.0 and (down * liquid + light) / up < separation.curve.vapor_over(liquid) {
-      return true
-    }
+    carried = if top.fraction - liquid < liquid - bottom.fraction { by_top } else { by_bottom }
+    if up > 0.0 { most = max(most, lift - carried / up) }
   }
 
-  false
+  most
+}
+
+// `blur` is the share of a composition that's put down to rounding in the curve itself.
+fn check_minimum(separation: Separation, blur: F64) {
+  minimum = find(separation)
+  (low, high) = (separation.bottoms.fraction, separation.distillate.fraction)
+  margin = 1e-7 * (1.0 + minimum.ratio)
+
+  // A pinch next to a product is far narrower than the even steps.
+  even = List.filled_by(1001, step => low + (high - low) * F64(step) / 1000.0)
+  gaps = List.filled_by(400, step => (high - low) * 0.93.powi(step + 1))
+  for liquid in even + gaps.map(gap => low + gap) + gaps.map(gap => high - gap) {
+    expect clearance(separation, minimum.ratio + margin, liquid) > -blur * liquid
+  }
+
+  vapor_fed = separation.feeds.sum(feed => (1.0 - feed.q) * feed.flow)
+  match minimum.limit {
+    :pinch(point) =>
+      expect clearance(separation, minimum.ratio - margin, point.liquid) <= blur * point.liquid
+    :no_boilup => expect (minimum.ratio - margin + 1.0) * separation.distillate.flow < vapor_fed
+    :no_reflux => expect minimum.ratio == 0.0
+  }
 }
 
 test "just above the minimum the lines clear the whole curve, and just below it they don't" (
   job: Job,
 ) {
-  separation = job.separation()
-  minimum = find(separation)
-  (low, high) = (separation.bottoms.fraction, separation.distillate.fraction)
-  margin = 1e-7 * (1.0 + minimum.ratio)
-  for step in 0..=1000 {
-    expect can_pass(separation, minimum.ratio + margin, low + (high - low) * F64(step) / 1000.0)
-  }
+  check_minimum(job.separation(), 0.0)
+}
 
-  vapor_fed = separation.feeds.sum(feed => (1.0 - feed.q) * feed.flow)
-  match minimum.limit {
-    :pinch(point) => expect not can_pass(separation, minimum.ratio - margin, point.liquid)
-    :no_boilup => expect (minimum.ratio - margin + 1.0) * separation.distillate.flow < vapor_fed
-    :no_reflux => expect minimum.ratio == 0.0
+test "the minimum is the real one near an azeotrope and at high purity" (job: HardJob) {
+  separation = job.separation()
+  check_minimum(separation, 2.0 * F64.epsilon()) catch :beyond_precision {
+    expect least_lift(separation) < 3e-15
   }
 }

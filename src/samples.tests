@@ -63,12 +63,42 @@ pub data Job {
   impurities: (Percent, Percent),
 }
 
-pub fn Job.separation(self) -> Separation {
-  points = rough_points(@first_point, @more_points).map(point => {
-    Point { ..point, vapor: max(point.vapor, ideal_vapor(1.5, point.liquid)) }
+// What a product can't get past. A crossing is an azeotrope between two measurements.
+pub type Barrier = pure_liquid | measured_azeotrope | crossing
+
+// Each decade brings the product ten times closer to its barrier.
+pub data End { barrier: Barrier = :pure_liquid, decades: Decades = 0 }
+pub type Decades = Int where 0 <= it <= 7
+
+// A job whose products may be very pure, or close to an azeotrope.
+pub data HardJob { job: Job, top: End, bottom: End }
+
+pub fn Job.separation(self) -> Separation { @between(End {}, End {}) }
+
+pub fn HardJob.separation(self) -> Separation { @job.between(@top, @bottom) }
+
+// Squeezes the rough curve, to leave room for a stretch below the diagonal past each azeotrope.
+fn Job.curve(self, top: Barrier, bottom: Barrier) -> Curve {
+  low = if bottom == :pure_liquid { 0.0 } else { 0.25 }
+  high = if top == :pure_liquid { 1.0 } else { 0.85 }
+  var pairs = rough_points(@first_point, @more_points).map(point => {
+    vapor = max(point.vapor, ideal_vapor(1.5, point.liquid))
+    (low + (high - low) * point.liquid, low + (high - low) * vapor)
   })
 
-  (distillate, bottoms) = (1.0 - F64(@impurities.0) / 250.0, F64(@impurities.1) / 250.0)
+  if bottom != :pure_liquid { pairs.push((0.2, 0.15)) }
+  if bottom == :measured_azeotrope { pairs.push((low, low)) }
+  if top != :pure_liquid { pairs.push((0.95, 0.9)) }
+  if top == :measured_azeotrope { pairs.push((high, high)) }
+  curve_of(pairs)
+}
+
+fn Job.between(self, top: End, bottom: End) -> Separation {
+  curve = @curve(top.barrier, bottom.barrier)
+  low = if bottom.barrier == :pure_liquid { 0.0 } else { curve.azeotropes[0] }
+  high = if top.barrier == :pure_liquid { 1.0 } else { curve.azeotropes[curve.azeotropes.size - 1] }
+  distillate = high - (high - low) * F64(@impurities.0) / 250.0 / 10.0.powi(top.decades)
+  bottoms = low + (high - low) * F64(@impurities.1) / 250.0 / 10.0.powi(bottom.decades)
   samples = [some(@first_feed), @more_feeds.0, @more_feeds.1, @more_feeds.2].filter_map(it => it)
   feeds = samples.map(sample => Feed {
     flow: F64(sample.flow),
@@ -76,5 +106,12 @@ pub fn Job.separation(self) -> Separation {
     q: F64(sample.tenths_of_q) / 10.0,
   })
 
-  Separation(Curve.fit(points), feeds, distillate, bottoms)
+  Separation(curve, feeds, distillate, bottoms)
+}
+
+// How much richer a product's vapor is than the product, as a share of it, at the worse end.
+pub fn least_lift(separation: Separation) -> F64 {
+  (low, high) = (separation.bottoms.fraction, separation.distillate.fraction)
+  curve = separation.curve
+  min((curve.vapor_over(low) - low) / low, (curve.vapor_over(high) - high) / high)
 }
