@@ -38,5 +38,8 @@
   multiple of the minimum is first rounded to four places, or to more if that would change it by over
   0.1%, or its excess over the minimum by over 1%. One that gets no design for being too little is
   rounded down. Choices that come to the same ratio share a row.
+- The feeds and purities are printed with all the digits that were given, and the trays with as many
+  places as the purities. Rounding a product's flow moves neither impurity by more than about 5%.
+- An azeotrope is printed to the nearest figure, so a purity a hair short of that may be refused too.
 - With no `--reflux`, a minimum below 0.01 gets ratios from 0.02 to 2 in place of its multiples.
 - Each part of a cost is rounded to a whole unit. Of two equal totals, the lower reflux is cheapest.

@@ -3,9 +3,17 @@
 const ratio_places = 4
 
 // Enough decimal places to show three digits of the scarcer liquid, and at least four.
-pub fn places_for(fraction: F64) -> Int { places_to_show(min(fraction, 1.0 - fraction), 4) }
+fn places_for(fraction: F64) -> Int { places_to_show(min(fraction, 1.0 - fraction), 4) }
 
 pub fn fraction_text(fraction: F64) -> Text { fraction.to_fixed(places_for(fraction)) }
+
+// A composition that the user gave keeps all its digits.
+pub fn given_fraction_text(fraction: F64) -> Text { exact_text(fraction, places_for(fraction)) }
+
+// The decimal places in that text, up to the most that `to_fixed` can write.
+pub fn given_places(fraction: F64) -> Int {
+  min(given_fraction_text(fraction).size - "0.".size, 100)
+}
 
 // A ratio is written in full, since its last digit can cost a tray.
 pub fn ratio_text(ratio: F64) -> Text { exact_text(ratio, ratio_places) }
@@ -31,6 +39,14 @@ pub fn round_ratio_within(ratio: F64, tolerance: F64) -> F64 {
 // A flow or a heat duty, with three digits and at least one decimal place.
 pub fn amount_text(amount: F64) -> Text { amount.to_fixed(places_to_show(amount, 1)) }
 
+pub fn given_amount_text(amount: F64) -> Text { exact_text(amount, places_to_show(amount, 1)) }
+
+// What's rounded off one product's flow ends up as impurity in the other. So this has enough places
+// to show two digits of an impurity's flow.
+pub fn product_flow_text(flow: F64, impurity_flow: F64) -> Text {
+  flow.to_fixed(places_to_show(min(flow, 10.0 * impurity_flow), 1))
+}
+
 // Every digit that it takes to read the same number back, and zeros to make up `places`.
 fn exact_text(number: F64, places: Int) -> Text {
   digits = number.without_exponent()
@@ -52,6 +68,11 @@ expect fraction_text(0.00001234) == "0.0000123"
 expect fraction_text(1.0) == "1.0000"
 expect amount_text(1234.56) == "1234.6"
 expect amount_text(0.012345) == "0.0123"
+expect given_fraction_text(0.8) == "0.8000" and given_fraction_text(0.89429) == "0.89429"
+expect given_places(0.89429) == 5 and given_places(1e-300) == 100
+expect given_amount_text(60.0) == "60.0" and given_amount_text(100.04) == "100.04"
+expect product_flow_text(41.661771, 1.26) == "41.7"
+expect product_flow_text(41.661771, 0.00058) == "41.66177"
 expect ratio_text(3.0) == "3.0000" and ratio_text(1.23456) == "1.23456"
 expect ratio_text(F64.infinity()) == "Infinity"
 expect round_ratio_down(each(1.2345, 1.23451, 1.23459)) == 1.2345

@@ -5,7 +5,10 @@ import ./comparison { Choice, Outcome, Priced }
 import ./costs { Rates }
 import ./curve { Curve, Point }
 import ./minimum_reflux { Minimum }
-import ./numbers { amount_text, fraction_text, places_for, ratio_text, round_ratio_down }
+import ./numbers {
+  amount_text, fraction_text, given_amount_text, given_fraction_text, given_places,
+  product_flow_text, ratio_text, round_ratio_down,
+}
 import ./separation { Separation, Stream }
 
 pub fn text(column: Column, rates: Rates, choices: [Choice], best: Priced) -> Text {
@@ -26,12 +29,12 @@ fn summary(column: Column) -> Text {
   separation = column.separation
   var rows: List<List<Text>> = [["Curve", curve_summary(separation.curve)]]
   for at, feed in separation.feeds {
-    stream = stream_text(Stream { flow: feed.flow, fraction: feed.fraction })
+    stream = stream_text(given_amount_text(feed.flow), feed.fraction)
     rows.push(["Feed {at + 1}", "{stream}, q = {feed.q}"])
   }
 
-  rows.push(["Distillate", stream_text(separation.distillate)])
-  rows.push(["Bottoms", stream_text(separation.bottoms)])
+  rows.push(["Distillate", product_text(separation, separation.distillate)])
+  rows.push(["Bottoms", product_text(separation, separation.bottoms)])
   rows.push(["Minimum reflux", "{minimum_text(column)}, {limit_text(separation, column.minimum)}"])
   for warning in warnings(separation) { rows.push(["Warning", warning]) }
   unicode.format_table(rows, [])
@@ -127,7 +130,8 @@ fn reason_text(outcome: Outcome) -> Text {
 }
 
 fn tray_table(separation: Separation, design: Design) -> Text {
-  places = max(places_for(separation.distillate.fraction), places_for(separation.bottoms.fraction))
+  places =
+    max(given_places(separation.distillate.fraction), given_places(separation.bottoms.fraction))
   var rows: List<List<Text>> = [["Tray", "Liquid x", "Vapor y"]]
   for at, tray in design.trays { rows.push(stage_cells("{at + 1}", tray, places)) }
   for at, tray in design.feed_trays { rows[tray].push("<- feed {at + 1}") }
@@ -144,8 +148,14 @@ fn stage_cells(name: Str, stage: Point, places: Int) -> List<Text> {
   [name, stage.liquid.to_fixed(places), stage.vapor.to_fixed(places)]
 }
 
-fn stream_text(stream: Stream) -> Text {
-  "{amount_text(stream.flow)} kmol/h at {fraction_text(stream.fraction)}"
+fn product_text(separation: Separation, product: Stream) -> Text {
+  (top, bottom) = (separation.distillate, separation.bottoms)
+  impurity_flow = min(top.flow * (1.0 - top.fraction), bottom.flow * bottom.fraction)
+  stream_text(product_flow_text(product.flow, impurity_flow), product.fraction)
+}
+
+fn stream_text(flow: Str, fraction: F64) -> Text {
+  "{flow} kmol/h at {given_fraction_text(fraction)}"
 }
 
 fn curve_summary(curve: Curve) -> Text {

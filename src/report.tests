@@ -1,6 +1,7 @@
 // These tests go by the printed figures alone, as an engineer would.
 import ./comparison { Reflux }
-import ./samples { Job, Percent }
+import ./feed { Feed }
+import ./samples { HardJob, Job, Percent, ethanol_water, least_lift }
 
 const rates = Rates {
   tray_price: 5000.0,
@@ -39,4 +40,118 @@ test "each row's reflux, given back as it's printed, gives the same row" (
     if rows.is_empty() { continue }
     expect printed(column, rows.map(row => Reflux.ratio(number(row[0])))) == report
   }
+}
+
+// The numbers on the summary's line with this label.
+fn figures(report: Str, label: Str) -> List<F64> {
+  line = report.lines().first_where(line => line.starts_with(label)) else panic("it's there")
+  line[label.size..].words().filter_map(word => word.trim_suffix(",").to_float())
+}
+
+// Balances each stage from the reboiler up, with the report's feeds and purities and these trays.
+// Returns the stages from the top down.
+fn rebuilt(report: Str, curve: Curve, reflux: F64, count: Int, feed_trays: [Int]) -> List<Point> {
+  feeds = List.filled_by(feed_trays.size, at => {
+    [flow, fraction, q] = figures(report, "Feed {at + 1}") else panic("a feed has three figures")
+    Feed { flow, fraction, q }
+  })
+
+  (distillate, bottoms) = (figures(report, "Distillate")[1], figures(report, "Bottoms")[1])
+  top_flow = feeds.sum(feed => feed.flow * (feed.fraction - bottoms)) / (distillate - bottoms)
+  bottom_flow = feeds.sum(feed => feed.flow) - top_flow
+  var up = (reflux + 1.0) * top_flow - feeds.sum(feed => (1.0 - feed.q) * feed.flow)
+  var down = up + bottom_flow, light = bottom_flow * bottoms
+  var stages: List<Point> = [curve.point_at(bottoms)]
+  for tray in reverse 1..count + 1 {
+    stages.push(curve.point_at((up * stages[stages.size - 1].vapor + light) / down))
+    for at, feed in feeds {
+      if feed_trays[at] != tray { continue }
+      down -= feed.q * feed.flow
+      up += (1.0 - feed.q) * feed.flow
+      light -= feed.flow * feed.fraction
+    }
+  }
+
+  stages.reversed()
+}
+
+fn whole_number(word: Str) -> Int {
+  word.replace(",", "").to_int() else panic("it's a whole number")
+}
+
+fn check_as_printed(column: Column, given: [Reflux]) {
+  separation = column.separation
+  (top, bottom) = (separation.distillate, separation.bottoms)
+  report = printed(column, given)
+  rows = table_rows(report, "R/Rmin").filter(row => row[2] != "-")
+  if rows.is_empty() {
+    expect report.contains("(needs over 100,000 trays); the minimum")
+    return
+  }
+
+  expect figures(report, "Distillate")[1] == top.fraction
+  expect figures(report, "Bottoms")[1] == bottom.fraction
+
+  // Drawing off the flows that are printed leaves each impurity close to what was asked for.
+  for slip in [
+    figures(report, "Distillate")[0] - top.flow,
+    figures(report, "Bottoms")[0] - bottom.flow,
+  ] {
+    expect slip.abs() / bottom.flow < 0.051 * bottom.fraction
+    expect slip.abs() / top.flow < 0.051 * (1.0 - top.fraction)
+  }
+
+  feeds_end = 3 + separation.feeds.size
+  total_at = feeds_end + 4
+  expect rows.count(row => row.has("cheapest")) == 1
+  for row in rows {
+    feed_trays = row[3..feeds_end].map(word => whole_number(word))
+    stages = rebuilt(report, separation.curve, number(row[0]), whole_number(row[2]), feed_trays)
+
+    // Where a tray lands right on the purity, the two calculations may round it to either side.
+    expect stages[0].vapor >= top.fraction - 1e-14
+    expect stages.size == 2 or stages[1].vapor < top.fraction + 1e-14
+
+    costs = row[total_at - 3..total_at].map(word => whole_number(word))
+    expect costs[0] == 5000 * whole_number(row[2]) and costs.sum() == whole_number(row[total_at])
+    if row.has("cheapest") {
+      expect rows.all(other => costs.sum() <= whole_number(other[total_at]))
+      expect report.contains("At reflux {row[0]}, {whole_number(row[2]).with_commas()} ideal tray")
+      check_tray_table(report, stages, feed_trays)
+    }
+  }
+}
+
+fn check_tray_table(report: Str, stages: [Point], feed_trays: [Int]) {
+  rows = table_rows(report, "Liquid x")
+  expect rows.size == stages.size
+  expect number(rows[0][2]) >= figures(report, "Distillate")[1]
+  expect number(rows[rows.size - 1][1]) == figures(report, "Bottoms")[1]
+  for at, row in rows {
+    expect row[0] == if at == rows.size - 1 { "Reboiler" } else { "{at + 1}" }
+    expect number(row[1]).is_near(stages[at].liquid, 6e-5)
+    expect number(row[2]).is_near(stages[at].vapor, 6e-5)
+
+    var marks = List<Text>()
+    for index, tray in feed_trays {
+      if tray == at + 1 { marks.push("<- feed {index + 1}") }
+    }
+
+    expect row[3..].join(" ") == marks.join(" ")
+  }
+}
+
+test "each column that's built as printed gives the purities" (job: HardJob) {
+  separation = job.separation()
+
+  // Any closer to the diagonal, rounding moves one calculation's trays away from another's.
+  if least_lift(separation) < 1e-9 { return }
+  column = Column(separation)
+  check_as_printed(column, [:times_minimum(1.05), :ratio(1.5 * column.minimum.ratio + 0.5)])
+}
+
+test "ethanol's usual choices, built as printed, give the purities" {
+  feed = Feed { flow: each(1000.0, 100.04), fraction: each(0.45, 0.33333) }
+  (distillate, bottoms) = (each(0.74, 0.80004, 0.89429), each(0.001, 0.020049, 1e-5))
+  check_as_printed(Column(Separation(ethanol_water(), [feed], distillate, bottoms)), [])
 }
