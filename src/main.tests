@@ -2,7 +2,9 @@
 import server/scenarios { CommandResult, run_command, start_command, write_file }
 
 const ethanol_water: Str = embed "../examples/ethanol-water.csv"
+const one_feed_report: Str = embed "../test/one-feed.out"
 const two_feeds_report: Str = embed "../test/two-feeds.out"
+const high_boiling = "x,y\n0.2,0.15\n0.35,0.35\n0.6,0.7\n"
 const job = "--feed 100,0.3 --distillate 0.8 --bottoms 0.02"
 
 fn with_tool(scene: fn()) {
@@ -11,6 +13,32 @@ fn with_tool(scene: fn()) {
 
 fn refusal(exit_code: u8, message: Str) -> CommandResult {
   CommandResult { exit_code, stderr: "trays: {message}\n" }
+}
+
+test "the whole report, for the README's first example" with scenarios {
+  with_tool(() => {
+    expect run_command("ethanol.csv {job}") == CommandResult { stdout: one_feed_report }
+  })
+}
+
+test "with no reflux given, the usual choices are compared" with scenarios {
+  with_tool(() => {
+    multiples = "-r 1.02x -r 1.05x -r 1.1x -r 1.2x -r 1.3x -r 1.5x -r 2x -r 3x"
+    ratios = "-r 0.02 -r 0.05 -r 0.1 -r 0.2 -r 0.5 -r 1 -r 2"
+
+    // The minimum is (distillate - 0.4704) / 0.3466, which passes 0.01 at 0.47387.
+    for (distillate, usual) in [
+      ("0.7", multiples),
+      ("0.4739", multiples),
+      ("0.4738", ratios),
+      ("0.4", ratios),
+    ] {
+      command = "ethanol.csv -f 100,0.1238 -d {distillate} -b 0.02"
+      outcome = run_command(command)
+      expect outcome.exit_code == 0 and not outcome.stdout.contains("no design")
+      expect outcome == run_command("{command} {usual}")
+    }
+  })
 }
 
 test "the whole report, for two feeds" with scenarios {
@@ -117,6 +145,71 @@ test "a purity beyond the azeotrope is refused with its composition" with scenar
   })
 }
 
+test "any other job that no column can do is refused with the reason" with scenarios {
+  with_tool(() => {
+    write_file("high-boiling.csv", high_boiling)
+    write_file("hugging.csv", "x,y\n0.2,0.7\n0.8,0.81\n")
+    for (command, message) in [
+      ("ethanol.csv -f 100,0.3 -d 0.8 -b 0", "no number of trays makes the bottoms perfectly pure"),
+      (
+        "hugging.csv -f 100,0.3 -d 1 -b 0.1",
+        "no number of trays makes the distillate perfectly pure",
+      ),
+      (
+        "ethanol.csv {job} -f 5,0.85",
+        "feed 2 has to be richer than the bottoms and leaner than the distillate",
+      ),
+      (
+        "hugging.csv -f 100,0.3 -d 0.99999999 -b 0.1",
+        "the compositions are too close together to calculate with",
+      ),
+    ] {
+      expect run_command(command) == refusal(1, message)
+    }
+
+    expect run_command("high-boiling.csv -f 100,0.6 -d 0.9 -b 0.3") == refusal(
+      1,
+      "the bottoms purity is at or beyond the azeotrope at 0.3500, "
+        + "where vapor and liquid have the same makeup",
+    )
+    expect run_command("high-boiling.csv -f 100,0.2 -d 0.3 -b 0.1") == refusal(
+      1,
+      "the vapor is no richer than the liquid at 0.2000; give the curve, feeds and purities as "
+        + "fractions of the liquid that's more volatile there",
+    )
+  })
+}
+
+test "a cost that's too large to count gets no design" with scenarios {
+  with_tool(() => {
+    expect run_command("ethanol.csv {job} -r 2 --tray-price 1e18") == refusal(
+      1,
+      "no design at reflux 2.0000 (the cost is too large to count); the minimum reflux is 1.0538",
+    )
+
+    // The 11 trays at this price can be counted, but not the 73 that 1.02x takes.
+    report = run_command("ethanol.csv {job} -r 1.02x -r 2 --tray-price 1e17").stdout
+    expect report.lines().any(line => {
+      line.starts_with("1.0749") and line.ends_with("no design: the cost is too large to count")
+    })
+
+    expect report.contains("At reflux 2.0000, 11 ideal trays")
+  })
+}
+
+test "steps that are too small to calculate get no design" with scenarios {
+  with_tool(() => {
+    write_file("high-boiling.csv", high_boiling)
+    command = "high-boiling.csv -f 100,0.35000000002 -d 0.9 -b 0.35000000001"
+    outcome = run_command("{command} -r 1.0000001x")
+    expect outcome.exit_code == 1 and outcome.stdout == ""
+    expect outcome.stderr.contains(
+      " (the steps are too small to calculate); the minimum reflux is "
+    )
+    expect run_command("{command} -r 2x").exit_code == 0
+  })
+}
+
 test "a wrong option is named" with scenarios {
   with_tool(() => {
     for (options, complaint) in [
@@ -149,6 +242,27 @@ test "a curve that can't be used is explained" with scenarios {
     )
     expect run_command("short.csv {job}")
       == refusal(2, "short.csv: a row has a different number of cells than the header, on line 2")
+  })
+}
+
+test "measurements that can't be fitted are named" with scenarios {
+  with_tool(() => {
+    for (text, message) in [
+      ("0.4,0.7\n", "the first line has to name the columns x and y"),
+      ("x,y\n1,1\n", "the curve needs a point with x between 0 and 1"),
+      ("x,y\n0,0.1\n", "a pure liquid boils to a pure vapor, but (x 0, y 0.1) doesn't"),
+      (
+        "x,y\n0.4,0.6\n0.4,0.7\n",
+        "(x 0.4, y 0.6) and (x 0.4, y 0.7) give one liquid two vapors; average them",
+      ),
+      (
+        "x,y\n1e-320,0.5\n",
+        "(x 0, y 0) and (x 1e-320, y 0.5) are too close together to fit a curve through",
+      ),
+    ] {
+      write_file("bad.csv", text)
+      expect run_command("bad.csv {job}") == refusal(2, "bad.csv: {message}")
+    }
   })
 }
 

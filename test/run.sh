@@ -22,3 +22,12 @@ expect 1 'beyond the azeotrope at 0.8000' curve.csv -f 100,0.3 -d 0.9 -b 0.05
 expect 1 'at or below the minimum' curve.csv -f 100,0.3 -d 0.7 -b 0.05 -r 1x
 expect 2 'no such file or folder' missing.csv -f 100,0.3 -d 0.7 -b 0.05
 expect 0 'usage' --help
+
+# Standard output is open only for reading here, so the report is lost.
+code=0
+"$PROGRAM" curve.csv -f 100,0.3 -d 0.7 -b 0.05 1< curve.csv 2> out || code=$?
+if [ "$code" != 3 ] || ! grep -q '^trays: the output is incomplete' out; then
+  echo "expected exit code 3 for lost output, but got $code:"
+  cat out
+  exit 1
+fi
