@@ -14,8 +14,37 @@ pub data Point { liquid: Fraction, vapor: Fraction }
 pub data Segment { start: Point, end: Point, vapor: Cubic }
 
 pub type Curve {
-  pub readonly segments: List<Segment>,  // These are in order, and cover the liquids from 0 to 1.
-  pub readonly azeotropes: List<F64>,    // These are in order too.
+  pub readonly segments: List<Segment>,
+  pub readonly azeotropes: List<F64>,  // These are in order.
+}
+  // The segments join up, cover the liquids from 0 to 1, and never fall.
+  claim @segments.size >= 2
+    and @segments[0].start.liquid == 0.0
+    and @segments[@segments.size - 1].end.liquid == 1.0
+  claim every at in 1..@segments.size { identical(@segments[at].start, @segments[at - 1].end) }
+  claim every segment in @segments { rises(segment.start, segment.end) }
+
+spec fn rises(start: Point, end: Point) -> Bool {
+  start.liquid < end.liquid and start.vapor <= end.vapor
+}
+
+pub spec fn is_mixture(point: Point) -> Bool { 0.0 < point.liquid < 1.0 }
+
+// Whether this is a measured mixture or a pure liquid.
+spec fn is_given(measured: [Point], point: Point) -> Bool {
+  if is_mixture(point) { measured.has(point) } else { point.vapor == point.liquid }
+}
+
+// The segments meet at the measured mixtures, and nowhere else.
+pub spec fn Curve.is_fit_of(self, measured: [Point]) -> Bool {
+  (every point in measured {
+    if is_mixture(point) {
+      any segment in @segments { segment.end == point }
+    }
+  })
+    and (every segment in @segments {
+      is_given(measured, segment.start) and is_given(measured, segment.end)
+    })
 }
 
 pub type BadCurve =
@@ -43,15 +72,30 @@ Point is Shown {
 
 // The points may be in any order. The two pure liquids are added if they're missing.
 pub fn Curve.fit(measured: [Point]) -> Curve {
+  claim if succeeds { result.is_fit_of(measured) }
+
   points = checked_points(measured)
   segments = List.filled_by(points.size - 1, at => {
     fit_segment(points[at], points[at + 1], slope_at(points, at), slope_at(points, at + 1))
   })
 
+  prove every at in 1..points.size { identical(segments[at - 1].end, points[at]) }
   Curve { segments, azeotropes: segments.filter_map(segment => segment.azeotrope()) }
 }
 
 pub fn Curve.vapor_over(self, liquid: Fraction) -> Fraction {
+  // Between two neighboring points, the vapor stays between theirs.
+  claim every segment in @segments {
+    if segment.start.liquid < liquid <= segment.end.liquid {
+      segment.start.vapor <= result <= segment.end.vapor
+    }
+  }
+
+  claim every segment in @segments {
+    if liquid == segment.end.liquid { result == segment.end.vapor }
+  }
+
+  proof segments_in_order(self)
   at = @segments.partition_point(segment => segment.end.liquid < liquid)
   @segments[at].vapor_over(liquid)
 }
@@ -71,17 +115,28 @@ pub fn Segment.liquid_at(self, t: F64) -> Fraction {
 
 // Sorts the points, and refuses any that no real mixture could give.
 fn checked_points(measured: [Point]) -> List<Point> {
-  var points: List<Point> = [Point { liquid: 0.0, vapor: 0.0 }, Point { liquid: 1.0, vapor: 1.0 }]
-  for point in measured {
-    if 0.0 < point.liquid < 1.0 {
-      points.push(point)
-    } else if point.vapor != point.liquid {
-      fail BadCurve.impure_end(point)
+  claim if succeeds {
+    result.size >= 3 and result[0].liquid == 0.0 and result[result.size - 1].liquid == 1.0
+  }
+
+  claim if succeeds {
+    every at in 1..result.size { rises(result[at - 1], result[at]) }
+  }
+
+  // No mixture is lost, and only pure liquids are added.
+  claim if succeeds {
+    every point in measured {
+      if is_mixture(point) { result.has(point) }
     }
   }
 
-  points.sort_by(point => point.liquid)
-  points.dedup()
+  claim if succeeds {
+    every point in result { is_given(measured, point) }
+  }
+
+  unsorted = with_pure_liquids(measured)
+  points = sorted_without_repeats(unsorted)
+  prove points.has(unsorted[0]) and points.has(unsorted[1])
   if points.size < 3 { fail BadCurve.no_mixture }
 
   for at in 1..points.size {
@@ -92,6 +147,48 @@ fn checked_points(measured: [Point]) -> List<Point> {
   }
 
   points
+}
+
+fn with_pure_liquids(measured: [Point]) -> List<Point> {
+  claim if succeeds {
+    result.size >= 2 and result[0].liquid == 0.0 and result[1].liquid == 1.0
+  }
+
+  claim if succeeds {
+    every point in measured {
+      if is_mixture(point) { result.has(point) }
+    }
+  }
+
+  claim if succeeds {
+    every point in result { is_given(measured, point) }
+  }
+
+  var points: List<Point> = [Point { liquid: 0.0, vapor: 0.0 }, Point { liquid: 1.0, vapor: 1.0 }]
+  for point in measured {
+    invariant every kept in points { is_given(measured, kept) }
+
+    if 0.0 < point.liquid < 1.0 {
+      points.push(point)
+    } else if point.vapor != point.liquid {
+      fail BadCurve.impure_end(point)
+    }
+  }
+
+  points
+}
+
+fn sorted_without_repeats(points: [Point]) -> List<Point> {
+  claim every point in points { result.has(point) }
+  claim every point in result { points.has(point) }
+  claim every later in 0..result.size {
+    every earlier in 0..later { result[earlier].liquid <= result[later].liquid }
+  }
+
+  var sorted = points.sorted_by(point => point.liquid)
+  prove every point in points { sorted.has(point) }
+  sorted.dedup()
+  sorted
 }
 
 // The straight line between two neighboring points.
@@ -169,4 +266,18 @@ fn Segment.azeotrope(self) -> F64? {
   starts_above = @start.vapor > @start.liquid
   if @start.vapor == @start.liquid or starts_above == (@end.vapor > @end.liquid) { return none }
   bisect(@start.liquid, @end.liquid, liquid => @vapor_over(liquid) > liquid)
+}
+
+proof fn segments_in_order(curve: Curve) {
+  claim every later in 0..curve.segments.size {
+    every earlier in 0..later {
+      curve.segments[earlier].end.liquid <= curve.segments[later].start.liquid
+    }
+  }
+}
+
+pub proof fn goes_through_each_mixture(curve: Curve, measured: [Point], point: Point) {
+  require curve.is_fit_of(measured), measured.has(point), is_mixture(point)
+
+  claim curve.vapor_over(point.liquid) == point.vapor
 }
