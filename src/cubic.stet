@@ -39,9 +39,13 @@ pub fn Cubic.roots(self, low: F64, high: F64) -> List<F64> {
 // Finds where `test` changes its answer between `low` and `high`, to the last bit. It has to give
 // different answers at those two.
 pub fn bisect(low: F64, high: F64, test: fn(F64) -> Bool) -> F64 {
+  claim if low < high { low < result <= high }
+
   answer_at_low = test(low)
   var below = low, above = high
   loop {
+    invariant if low < high { low <= below < above <= high }
+
     middle = (below + above) / 2.0
     if not (below < middle < above) { return above }
     if test(middle) == answer_at_low { below = middle } else { above = middle }

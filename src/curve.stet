@@ -2,6 +2,8 @@
 //
 // It's a monotone piecewise cubic (PCHIP) through the measured points, which also crosses the
 // diagonal only where they do.
+part proofs/curve
+
 import ./cubic { Cubic, bisect }
 
 // A mole fraction of the liquid that's recovered at the top of the column.
@@ -24,11 +26,47 @@ pub type Curve {
   claim every at in 1..@segments.size { identical(@segments[at].start, @segments[at - 1].end) }
   claim every segment in @segments { rises(segment.start, segment.end) }
 
+  // Each azeotrope that the points show is listed, and no other is.
+  claim every segment in @segments {
+    if is_azeotropic(segment.end) or are_opposite(segment.start, segment.end) {
+      any azeotrope in @azeotropes { segment.has_azeotrope_at(azeotrope) }
+    }
+  }
+  claim every azeotrope in @azeotropes {
+    any segment in @segments { segment.has_azeotrope_at(azeotrope) }
+  }
+
 spec fn rises(start: Point, end: Point) -> Bool {
   start.liquid < end.liquid and start.vapor <= end.vapor
 }
 
 pub spec fn is_mixture(point: Point) -> Bool { 0.0 < point.liquid < 1.0 }
+
+pub spec fn is_azeotropic(point: Point) -> Bool {
+  is_mixture(point) and point.vapor == point.liquid
+}
+
+// Whether the points are on opposite sides of the diagonal.
+pub spec fn are_opposite(a: Point, b: Point) -> Bool {
+  (a.vapor > a.liquid and b.vapor < b.liquid) or (a.vapor < a.liquid and b.vapor > b.liquid)
+}
+
+// Whether the mixtures from `low` to `high` include one on the diagonal, or two on opposite sides.
+pub spec fn shows_azeotrope(measured: [Point], low: F64, high: F64) -> Bool {
+  any lean in measured {
+    any rich in measured {
+      low <= lean.liquid <= rich.liquid <= high
+        and is_mixture(lean)
+        and is_mixture(rich)
+        and (is_azeotropic(lean) or are_opposite(lean, rich))
+    }
+  }
+}
+
+spec fn Segment.has_azeotrope_at(self, liquid: F64) -> Bool {
+  (is_azeotropic(@end) and liquid == @end.liquid)
+    or (are_opposite(@start, @end) and @start.liquid < liquid <= @end.liquid)
+}
 
 // Whether this is a measured mixture or a pure liquid.
 spec fn is_given(measured: [Point], point: Point) -> Bool {
@@ -259,6 +297,9 @@ fn Segment.vapor_over(self, liquid: F64) -> Fraction {
 // The mixture in this segment whose vapor has the same makeup. One at its start belongs to the
 // segment before.
 fn Segment.azeotrope(self) -> F64? {
+  claim if is_azeotropic(@end) or are_opposite(@start, @end) { result is not none }
+  claim if @start.liquid < @end.liquid and result is some(found) { @has_azeotrope_at(found) }
+
   if @end.vapor == @end.liquid {
     return if @end.liquid < 1.0 { @end.liquid } else { none }
   }
@@ -266,18 +307,4 @@ fn Segment.azeotrope(self) -> F64? {
   starts_above = @start.vapor > @start.liquid
   if @start.vapor == @start.liquid or starts_above == (@end.vapor > @end.liquid) { return none }
   bisect(@start.liquid, @end.liquid, liquid => @vapor_over(liquid) > liquid)
-}
-
-proof fn segments_in_order(curve: Curve) {
-  claim every later in 0..curve.segments.size {
-    every earlier in 0..later {
-      curve.segments[earlier].end.liquid <= curve.segments[later].start.liquid
-    }
-  }
-}
-
-pub proof fn goes_through_each_mixture(curve: Curve, measured: [Point], point: Point) {
-  require curve.is_fit_of(measured), measured.has(point), is_mixture(point)
-
-  claim curve.vapor_over(point.liquid) == point.vapor
 }

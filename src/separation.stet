@@ -1,5 +1,5 @@
 // The job that a column has to do: split these feeds into two products of these purities.
-import ./curve { Curve, Fraction }
+import ./curve { Curve, Fraction, Point, lists_what_is_shown, shows_azeotrope }
 import ./feed { Feed }
 import ./numbers { fraction_text }
 
@@ -60,17 +60,56 @@ pub fn Separation.new(
     result.distillate.fraction == distillate and result.bottoms.fraction == bottoms
   }
 
+  claim if succeeds {
+    identical(result.curve, old curve) and identical(result.feeds, old feeds)
+  }
+
+  // This goes by the measurements, so it would fail if the fit overlooked an azeotrope.
+  claim every measured: List<Point> {
+    if (old curve).is_fit_of(measured) and shows_azeotrope(measured, bottoms, distillate) {
+      fails Impossible.beyond_azeotrope(_, _)
+    }
+  }
+
   // The refusal names one of the curve's azeotropes.
   claim if (old curve).azeotropes.any(azeotrope => bottoms <= azeotrope <= distillate) {
     fails Impossible.beyond_azeotrope(_, named) and (old curve).azeotropes.has(named)
   }
 
-  mixed = feeds.sum(feed => feed.flow * feed.fraction) / feeds.sum(feed => feed.flow)
+  // That one is in the way, and none that's in the way is nearer the feeds.
+  claim if fails Impossible.beyond_azeotrope(_, named) {
+    bottoms - 1e-12 <= named <= distillate + 1e-12 and every other in (old curve).azeotropes {
+      not (bottoms <= other <= distillate
+        and (other - mixed_fraction(old feeds)).abs() < (named - mixed_fraction(old feeds)).abs())
+    }
+  }
+
+  // A job with nothing wrong is accepted.
+  claim if 0.0 < bottoms
+      and distillate < 1.0
+      and (old feeds).all(feed => bottoms < feed.fraction < distillate)
+      and (old curve).vapor_over((old feeds)[0].fraction) > (old feeds)[0].fraction
+      and not (old curve).azeotropes.any(
+        azeotrope => bottoms - 1e-12 <= azeotrope <= distillate + 1e-12
+      ) {
+    succeeds
+  }
+
+  prove every measured: List<Point> {
+    if curve.is_fit_of(measured) and shows_azeotrope(measured, bottoms, distillate) {
+      curve.azeotropes.any(azeotrope => bottoms <= azeotrope <= distillate)
+    }
+  } by {
+    lists_what_is_shown(curve, measured, bottoms, distillate)
+  }
+
+  mixed = mixed_fraction(feeds)
   if azeotrope_in_the_way(curve.azeotropes, bottoms, distillate, mixed) is some(azeotrope) {
     product: Product = if azeotrope >= mixed { :distillate } else { :bottoms }
     fail Impossible.beyond_azeotrope(product, azeotrope)
   }
 
+  prove not curve.azeotropes.any(azeotrope => bottoms <= azeotrope <= distillate)
   if distillate == 1.0 { fail Impossible.pure(:distillate) }
   if bottoms == 0.0 { fail Impossible.pure(:bottoms) }
   if feeds.find_where(feed => not (bottoms < feed.fraction < distillate)) is some(at) {
@@ -94,8 +133,28 @@ pub fn Separation.new(
   }
 }
 
+fn mixed_fraction(feeds: [Feed]) -> F64 {
+  feeds.sum(feed => feed.flow * feed.fraction) / feeds.sum(feed => feed.flow)
+}
+
 // Of the azeotropes between the two products, the one that's met first on the way from the feed.
-fn azeotrope_in_the_way(azeotropes: [F64], bottoms: F64, distillate: F64, feed: F64) -> F64? {
+fn azeotrope_in_the_way(
+  azeotropes: [F64],
+  bottoms: Fraction,
+  distillate: Fraction,
+  feed: F64,
+) -> F64? {
+  claim if azeotropes.any(azeotrope => bottoms <= azeotrope <= distillate) { result is not none }
+  claim if result is some(nearest) {
+    azeotropes.has(nearest) and bottoms - 1e-12 <= nearest <= distillate + 1e-12
+  }
+
+  claim if result is some(nearest) {
+    every other in azeotropes {
+      not (bottoms <= other <= distillate and (other - feed).abs() < (nearest - feed).abs())
+    }
+  }
+
   azeotropes
     .filter(azeotrope => bottoms - azeotrope_margin <= azeotrope <= distillate + azeotrope_margin)
     .min_by(azeotrope => (azeotrope - feed).abs())
