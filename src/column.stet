@@ -22,6 +22,26 @@ pub data Design {
   feed_trays: List<Int>,  // For each feed, the number of the tray that it enters.
 }
 
+// The reboiler comes after the lowest tray.
+spec fn Design.stage(self, number: Int) -> Point { @trays.get(number - 1) else @reboiler }
+
+spec fn is_on_curve(separation: Separation, stage: Point) -> Bool {
+  stage.vapor == separation.curve.vapor_over(stage.liquid)
+}
+
+// `is_above` says of each feed whether it enters `tray` or a higher one.
+spec fn is_step(
+  separation: Separation,
+  reflux: F64,
+  is_above: [Bool],
+  below: Point,
+  tray: Point,
+) -> Bool {
+  is_above.size == separation.feeds.size
+    and tray.liquid == Section(separation, is_above).liquid_passing(below.vapor, reflux)
+    and tray.liquid > below.liquid
+}
+
 pub type NoDesign = too_little_reflux | too_many_trays(limit: Int) | beyond_precision
 
 pub NoDesign is Shown {
@@ -41,6 +61,11 @@ pub fn Column.new(take separation: Separation) -> Column {
 
 // Every reflux up to this one is refused.
 pub fn Column.highest_refused(self) -> F64 {
+  claim result >= @minimum.ratio
+
+  // The margin is only about a billionth. The prover follows rounding for ratios up to this size.
+  claim if @minimum.ratio <= 1e50 { result - @minimum.ratio <= 1.001e-9 * (1.0 + @minimum.ratio) }
+
   @minimum.ratio + reflux_margin * (1.0 + @minimum.ratio)
 }
 
@@ -66,6 +91,28 @@ pub fn Column.design(self, reflux: F64, max_trays: Int = tray_limit) -> Design {
     every tray in result.feed_trays { 1 <= tray <= result.trays.size }
   }
 
+  // Each stage is on the curve, and each tray is one step up from the stage below it, along the
+  // operating line for the reflux and the feed trays that are given.
+  claim if succeeds {
+    result.reflux == reflux and is_on_curve(@separation, result.reboiler)
+  }
+
+  claim if succeeds {
+    every tray in result.trays { is_on_curve(@separation, tray) }
+  }
+
+  claim if succeeds {
+    every number in 1..=result.trays.size {
+      is_step(
+        @separation,
+        reflux,
+        result.feed_trays.map(entered => entered <= number),
+        result.stage(number + 1),
+        result.stage(number),
+      )
+    }
+  }
+
   if not (reflux > @highest_refused()) { fail NoDesign.too_little_reflux }
 
   entries = entry_vapors(@separation, reflux)
@@ -77,6 +124,18 @@ pub fn Column.design(self, reflux: F64, max_trays: Int = tray_limit) -> Design {
   loop {
     invariant every level in levels { 1 <= level <= trays.size + 1 }
     invariant every tray in trays { tray.vapor < @separation.distillate.fraction }
+    invariant every tray in trays { is_on_curve(@separation, tray) }
+    invariant levels.size == @separation.feeds.size
+    invariant identical(below, trays.last() else reboiler)
+    invariant every at, tray in trays {
+      is_step(
+        @separation,
+        reflux,
+        levels.map(level => level > at),
+        trays.get(at - 1) else reboiler,
+        tray,
+      )
+    }
 
     section = Section(@separation, levels.map(level => level > trays.size))
     tray = step_up(@separation, section, reflux, below)
@@ -84,15 +143,37 @@ pub fn Column.design(self, reflux: F64, max_trays: Int = tray_limit) -> Design {
     if tray.vapor >= @separation.distillate.fraction { break }
     if trays.size >= max_trays { fail NoDesign.too_many_trays(max_trays) }
 
+    spec before = levels
     for at in 0..levels.size {
       if levels[at] == trays.size and tray.vapor < entries[at] { levels[at] += 1 }
+    }
+
+    // A feed that moves up was already above every step so far.
+    prove every at in 0..trays.size {
+      levels.map(level => level > at) == before.map(level => level > at)
     }
 
     below = tray
   }
 
   feed_trays = levels.map(level => trays.size + 1 - level)
-  Design { reflux, trays: trays.reversed(), reboiler, feed_trays }
+  design = Design { reflux, trays: trays.reversed(), reboiler, feed_trays }
+  prove every number in 1..=trays.size {
+    is_step(
+      @separation,
+      reflux,
+      design.feed_trays.map(entered => entered <= number),
+      design.stage(number + 1),
+      design.stage(number),
+    )
+  } by {
+    spec at = trays.size - number
+    prove design.feed_trays.map(entered => entered <= number) == levels.map(level => level > at)
+    prove identical(design.stage(number), trays[at])
+    prove identical(design.stage(number + 1), trays.get(at - 1) else reboiler)
+  }
+
+  design
 }
 
 // One step of the staircase: across to the operating line, and up to the curve.
