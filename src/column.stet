@@ -61,7 +61,7 @@ pub fn Column.new(take separation: Separation) -> Column {
 
 // Every reflux up to this one is refused.
 pub fn Column.highest_refused(self) -> F64 {
-  claim result >= @minimum.ratio
+  claim result >= @minimum.ratio and result >= 9e-10
 
   // The margin is only about a billionth. The prover follows rounding for ratios up to this size.
   claim if @minimum.ratio <= 1e50 { result - @minimum.ratio <= 1.001e-9 * (1.0 + @minimum.ratio) }

@@ -1,6 +1,6 @@
 // Designs and prices a column at each choice of reflux.
 import ./column { Column, Design, NoDesign }
-import ./costs { Rates, TooCostly, YearlyCost }
+import ./costs { Rates, TooCostly, YearlyCost, rounds_to }
 import ./numbers { round_ratio_down, round_ratio_within }
 import ./section { Section }
 
@@ -34,15 +34,73 @@ const usual_ratios = [0.02, 0.05, 0.1, 0.2, 0.5, 1.0, 2.0]
 
 // Returns the choices from the least reflux to the most. With none given, it tries the usual ones.
 pub fn compare(column: Column, given: [Reflux], rates: Rates) -> List<Choice> {
-  var ratios = if given.is_empty() {
+  // Each reflux that was asked for gets a row. The command line can't give one that isn't a number.
+  claim every reflux in given {
+    reflux.ratio_for(column).is_nan()
+      or any choice in result { choice.ratio == reflux.ratio_for(column) }
+  }
+
+  claim given.is_empty() or every choice in result {
+    any reflux in given { identical(choice.ratio, reflux.ratio_for(column)) }
+  }
+
+  claim every at in 1..result.size { not (result[at - 1].ratio >= result[at].ratio) }
+  claim every choice in result { is_outcome_at(column, choice.ratio, rates, choice.outcome) }
+
+  // Whatever else changes, no row is a tray short, or is charged for another row's trays.
+  claim every choice in result {
+    if choice.outcome is :priced(priced) { is_sound(column, choice.ratio, rates, priced) }
+  }
+
+  ratios = if given.is_empty() {
     usual_refluxes(column.minimum.ratio).map(reflux => reflux.ratio_for(column))
   } else {
     given.map(reflux => reflux.ratio_for(column))
   }
 
-  ratios.sort()
-  ratios.dedup()
-  ratios.map(ratio => Choice { ratio, outcome: outcome_at(column, ratio, rates) })
+  sorted_without_repeats(ratios)
+    .map(ratio => Choice { ratio, outcome: outcome_at(column, ratio, rates) })
+}
+
+// Whether the outcome is what comes of designing the column at this ratio, and pricing that design.
+spec fn is_outcome_at(column: Column, ratio: F64, rates: Rates, outcome: Outcome) -> Bool {
+  opaque
+
+  boiled = Section.stripping(column.separation).vapor_flow(ratio)
+  condensed = (ratio + 1.0) * column.separation.distillate.flow
+  match outcome {
+    :no_design(reason) => column.design(ratio) fails actual and actual == reason
+    :too_costly => column.design(ratio) returns design
+      and rates.yearly_cost(design.trays.size, boiled, condensed) fails _
+    :priced(priced) => column.design(ratio) returns design
+      and identical(priced.design, design)
+      and identical(priced.boiled, boiled)
+      and rates.yearly_cost(design.trays.size, boiled, condensed) returns cost
+      and priced.cost == cost
+  }
+}
+
+spec fn is_sound(column: Column, ratio: F64, rates: Rates, priced: Priced) -> Bool {
+  trays = priced.design.trays
+  priced.design.reflux == ratio
+    and ratio > column.minimum.ratio
+    and trays.size >= 1
+    and trays[0].vapor >= column.separation.distillate.fraction
+    and rounds_to(F64(trays.size) * rates.tray_price, priced.cost.trays)
+}
+
+fn sorted_without_repeats(ratios: [F64]) -> List<F64> {
+  claim every ratio in ratios { ratio.is_nan() or result.has(ratio) }
+  claim every kept in result {
+    any ratio in ratios { identical(kept, ratio) }
+  }
+
+  claim every at in 1..result.size { not (result[at - 1] >= result[at]) }
+
+  var sorted = ratios.sorted()
+  prove every ratio in ratios { ratio.is_nan() or sorted.has(ratio) }
+  sorted.dedup()
+  sorted
 }
 
 // Multiples of a minimum that's next to nothing would all be much the same.
@@ -54,6 +112,19 @@ fn usual_refluxes(minimum: F64) -> List<Reflux> {
 // A multiple is rounded before its column is designed, so that the figure that's printed is the one
 // that the trays were counted for. Rounding never carries it across the minimum.
 fn Reflux.ratio_for(self, column: Column) -> F64 {
+  claim if self is :ratio(ratio) { identical(result, ratio) }
+  claim if self is :times_minimum(multiple) {
+    if multiple * column.minimum.ratio <= column.highest_refused() {
+      result <= column.highest_refused()
+    }
+  }
+
+  claim if self is :times_minimum(multiple)
+      and is_clearly_above(multiple * column.minimum.ratio, column.highest_refused()) {
+    result > column.highest_refused()
+      and result.is_near(multiple * column.minimum.ratio, multiple * column.minimum.ratio / 1000.0)
+  }
+
   match self {
     :ratio(ratio) => ratio
     :times_minimum(multiple) => {
@@ -61,12 +132,39 @@ fn Reflux.ratio_for(self, column: Column) -> F64 {
       if exact <= refused { return round_ratio_down(exact) }
 
       // Near the minimum, it's the excess over it that sets the tray count.
-      round_ratio_within(exact, min(exact / 1000.0, (exact - refused) / 100.0))
+      rounded = round_ratio_within(exact, min(exact / 1000.0, (exact - refused) / 100.0))
+      prove if is_clearly_above(exact, refused) { rounded > refused } by {
+        stays_above(refused, exact, rounded)
+      }
+
+      rounded
     }
   }
 }
 
+proof fn stays_above(limit: F64, exact: F64, rounded: F64) {
+  require 9e-10 <= limit < exact, is_clearly_above(exact, limit)
+  require rounded.is_near(exact, (exact - limit) / 100.0)
+
+  claim rounded > limit
+
+  prove (rounded - exact).abs() <= 1e49
+  prove -2e50 <= rounded <= 2e50
+  prove (exact - limit) / 100.0 <= exact / 50.0
+  prove if rounded < 0.0 { rounded - exact <= -exact / 2.0 }
+  prove rounded >= 0.0
+}
+
+// The prover follows rounding only for numbers that aren't huge, and are more than a few bits
+// apart.
+spec fn is_clearly_above(ratio: F64, limit: F64) -> Bool {
+  limit < ratio <= 1e50 and limit * (1.0 + 1e-14) < ratio
+}
+
 fn outcome_at(column: Column, ratio: F64, rates: Rates) -> Outcome {
+  claim is_outcome_at(column, ratio, rates, result)
+  claim if result is :priced(priced) { is_sound(column, ratio, rates, priced) }
+
   design = column.design(ratio) catch reason { return :no_design(reason) }
   boiled = Section.stripping(column.separation).vapor_flow(ratio)
   condensed = (ratio + 1.0) * column.separation.distillate.flow

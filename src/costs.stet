@@ -23,6 +23,8 @@ pub fn YearlyCost.total(self) -> Int { @trays + @heating + @cooling }
 
 // `boiled` and `condensed` are the reboiler's and the condenser's flows, in kmol/h.
 pub fn Rates.yearly_cost(self, tray_count: Int, boiled: F64, condensed: F64) -> YearlyCost {
+  claim if succeeds { rounds_to(F64(tray_count) * @tray_price, result.trays) }
+
   gigajoules_per_flow = @latent_heat / 1000.0 * @hours
   YearlyCost {
     trays: money(F64(tray_count) * @tray_price),
@@ -34,7 +36,12 @@ pub fn Rates.yearly_cost(self, tray_count: Int, boiled: F64, condensed: F64) -> 
 // The power that it takes to boil this flow.
 pub fn Rates.kilowatts(self, flow: F64) -> F64 { flow * (@latent_heat / 3.6) }
 
+pub spec fn rounds_to(amount: F64, whole: Money) -> Bool { amount.round().to_int() == whole }
+
 fn money(amount: F64) -> Money {
+  claim if succeeds { rounds_to(amount, result) }
+  claim if 0.0 <= amount <= 2.9e18 { succeeds }
+
   Money.of(amount.round().to_int() else fail TooCostly {}) else fail TooCostly {}
 }
 

@@ -20,6 +20,8 @@ pub fn ratio_text(ratio: F64) -> Text { exact_text(ratio, ratio_places) }
 
 // The highest ratio of four places that isn't above this one.
 pub fn round_ratio_down(ratio: F64) -> F64 {
+  claim ratio.is_nan() or result <= ratio
+
   nearest = ratio.round_to(ratio_places)
   if nearest <= ratio { return nearest }
   lower = (nearest - 10.0.powi(-ratio_places)).round_to(ratio_places)
@@ -28,6 +30,8 @@ pub fn round_ratio_down(ratio: F64) -> F64 {
 
 // Rounds to four places, or to as many more as it takes to stay within `tolerance`.
 pub fn round_ratio_within(ratio: F64, tolerance: F64) -> F64 {
+  claim identical(result, ratio) or result.is_near(ratio, tolerance)
+
   for places in ratio_places..=15 {
     rounded = ratio.round_to(places)
     if rounded.is_near(ratio, tolerance) { return rounded }
