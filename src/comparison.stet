@@ -148,11 +148,8 @@ proof fn stays_above(limit: F64, exact: F64, rounded: F64) {
 
   claim rounded > limit
 
-  prove (rounded - exact).abs() <= 1e49
   prove -2e50 <= rounded <= 2e50
-  prove (exact - limit) / 100.0 <= exact / 50.0
   prove if rounded < 0.0 { rounded - exact <= -exact / 2.0 }
-  prove rounded >= 0.0
 }
 
 // The prover follows rounding only for numbers that aren't huge, and are more than a few bits

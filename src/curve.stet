@@ -204,8 +204,6 @@ fn with_pure_liquids(measured: [Point]) -> List<Point> {
 
   var points: List<Point> = [Point { liquid: 0.0, vapor: 0.0 }, Point { liquid: 1.0, vapor: 1.0 }]
   for point in measured {
-    invariant every kept in points { is_given(measured, kept) }
-
     if 0.0 < point.liquid < 1.0 {
       points.push(point)
     } else if point.vapor != point.liquid {

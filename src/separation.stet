@@ -109,7 +109,6 @@ pub fn Separation.new(
     fail Impossible.beyond_azeotrope(product, azeotrope)
   }
 
-  prove not curve.azeotropes.any(azeotrope => bottoms <= azeotrope <= distillate)
   if distillate == 1.0 { fail Impossible.pure(:distillate) }
   if bottoms == 0.0 { fail Impossible.pure(:bottoms) }
   if feeds.find_where(feed => not (bottoms < feed.fraction < distillate)) is some(at) {

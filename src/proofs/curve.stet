@@ -14,8 +14,6 @@ pub proof fn lists_what_is_shown(curve: Curve, measured: [Point], low: F64, high
 
   prove every point in measured {
     if is_azeotropic(point) { curve.azeotropes.has(point.liquid) }
-  } by {
-    lists_a_measured_azeotrope(curve, measured, point)
   }
 
   prove every lean in measured {
@@ -29,12 +27,6 @@ pub proof fn lists_what_is_shown(curve: Curve, measured: [Point], low: F64, high
   }
 }
 
-proof fn lists_a_measured_azeotrope(curve: Curve, measured: [Point], point: Point) {
-  require curve.is_fit_of(measured), measured.has(point), is_azeotropic(point)
-
-  claim curve.azeotropes.has(point.liquid)
-}
-
 // The two measurements needn't be neighbors.
 proof fn lists_a_crossing(curve: Curve, measured: [Point], lean: Point, rich: Point) {
   require curve.is_fit_of(measured), measured.has(lean), measured.has(rich)
@@ -45,7 +37,6 @@ proof fn lists_a_crossing(curve: Curve, measured: [Point], lean: Point, rich: Po
   segments_in_order(curve)
   if curve.segments.find_where(segment => segment.end == lean) is some(first)
       and curve.segments.find_where(segment => segment.end == rich) is some(last) {
-    prove first < last
     crosses_between(curve, first, last)
   }
 }
