@@ -8,6 +8,9 @@
 - **What goes into a yearly cost?** The spec names only trays and heat. Here it's a price for each
   tray, plus the reboiler's heat and the condenser's cooling. A tray's price doesn't grow with the
   column's width.
+- **Should a very high purity past the last measurement be refused?** Here it only gets a warning. If
+  the last points head for the diagonal, the fit hugs it and doesn't invent an azeotrope, so the
+  minimum reflux there can be huge, and rests on that guess.
 
 ## Rules that must always hold
 1. A column that's built as printed gives the purities that I asked for. The tray count is a whole
