@@ -155,3 +155,11 @@ test "ethanol's usual choices, built as printed, give the purities" {
   (distillate, bottoms) = (each(0.74, 0.80004, 0.89429), each(0.001, 0.020049, 1e-5))
   check_as_printed(Column(Separation(ethanol_water(), [feed], distillate, bottoms)), [])
 }
+
+test "the distillate that's printed draws off enough ethanol to clean the bottoms" {
+  column = Column(Separation(ethanol_water(), [Feed { flow: 100.0, fraction: 0.3 }], 0.89429, 0.02))
+  drawn = figures(printed(column, []), "Distillate")[0]
+
+  // No column can do better than to draw it off as the azeotrope.
+  expect ((30.0 - drawn * 0.8943) / (100.0 - drawn)).to_fixed(4) == "0.0200"
+}
