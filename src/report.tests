@@ -1,7 +1,7 @@
 // These tests go by the printed figures alone, as an engineer would.
 import ./comparison { Reflux }
 import ./feed { Feed }
-import ./samples { HardJob, Job, Percent, ethanol_water, least_lift }
+import ./samples { Decades, HardJob, Job, Percent, ethanol_water, least_lift }
 
 const rates = Rates {
   tray_price: 5000.0,
@@ -48,24 +48,31 @@ fn figures(report: Str, label: Str) -> List<F64> {
   line[label.size..].words().filter_map(word => word.trim_suffix(",").to_float())
 }
 
-// Balances each stage from the reboiler up, with the report's feeds and purities and these trays.
-// Returns the stages from the top down.
-fn rebuilt(report: Str, curve: Curve, reflux: F64, count: Int, feed_trays: [Int]) -> List<Point> {
-  feeds = List.filled_by(feed_trays.size, at => {
+fn printed_feeds(report: Str, count: Int) -> List<Feed> {
+  List.filled_by(count, at => {
     [flow, fraction, q] = figures(report, "Feed {at + 1}") else panic("a feed has three figures")
     Feed { flow, fraction, q }
   })
+}
 
-  (distillate, bottoms) = (figures(report, "Distillate")[1], figures(report, "Bottoms")[1])
-  top_flow = feeds.sum(feed => feed.flow * (feed.fraction - bottoms)) / (distillate - bottoms)
-  bottom_flow = feeds.sum(feed => feed.flow) - top_flow
-  var up = (reflux + 1.0) * top_flow - feeds.sum(feed => (1.0 - feed.q) * feed.flow)
+// A column as a row of the report describes it.
+data Built { feeds: List<Feed>, reflux: F64, count: Int, feed_trays: List<Int> }
+
+// Balances each stage from the reboiler up, with this distillate flow and these bottoms. Returns
+// the stages from the top down.
+fn Built.stages(self, curve: Curve, top_flow: F64, bottoms: F64) -> List<Point> {
+  bottom_flow = @feeds.sum(feed => feed.flow) - top_flow
+  var up = (@reflux + 1.0) * top_flow - @feeds.sum(feed => (1.0 - feed.q) * feed.flow)
   var down = up + bottom_flow, light = bottom_flow * bottoms
   var stages: List<Point> = [curve.point_at(bottoms)]
-  for tray in reverse 1..count + 1 {
-    stages.push(curve.point_at((up * stages[stages.size - 1].vapor + light) / down))
-    for at, feed in feeds {
-      if feed_trays[at] != tray { continue }
+  for tray in reverse 1..@count + 1 {
+    expect up > 0.0 and down > 0.0
+
+    // With bottoms that are richer than need be, the steps run off the top.
+    liquid = min((up * stages[stages.size - 1].vapor + light) / down, 1.0)
+    stages.push(curve.point_at(liquid))
+    for at, feed in @feeds {
+      if @feed_trays[at] != tray { continue }
       down -= feed.q * feed.flow
       up += (1.0 - feed.q) * feed.flow
       light -= feed.flow * feed.fraction
@@ -73,6 +80,28 @@ fn rebuilt(report: Str, curve: Curve, reflux: F64, count: Int, feed_trays: [Int]
   }
 
   stages.reversed()
+}
+
+// The stages, with the products split just as these purities need.
+fn Built.stages_for(self, curve: Curve, distillate: F64, bottoms: F64) -> List<Point> {
+  top_flow = @feeds.sum(feed => feed.flow * (feed.fraction - bottoms)) / (distillate - bottoms)
+  @stages(curve, top_flow, bottoms)
+}
+
+// Whether both products are at least this pure when this much distillate is drawn off. The flow
+// ties one purity to the other, so it's enough to try the richest bottoms that would satisfy both.
+fn Built.makes(self, curve: Curve, top_flow: F64, distillate: F64, bottoms: F64) -> Bool {
+  (fed, light) = (@feeds.sum(feed => feed.flow), @feeds.sum(feed => feed.flow * feed.fraction))
+  richest = min(bottoms, (light - top_flow * distillate) / (fed - top_flow))
+  richest > 0.0
+    and @stages(curve, top_flow, richest)[0].vapor
+      >= (light - (fed - top_flow) * richest) / top_flow
+}
+
+// Half a unit in the last place of the figure that ends this line of the summary.
+fn half_digit(report: Str, label: Str) -> F64 {
+  line = report.lines().first_where(line => line.starts_with(label)) else panic("it's there")
+  0.5 / 10.0.powi((line.cut_last('.').1 else panic("it has places")).size)
 }
 
 fn whole_number(word: Str) -> Int {
@@ -101,16 +130,31 @@ fn check_as_printed(column: Column, given: [Reflux]) {
     expect slip.abs() / top.flow < 0.051 * (1.0 - top.fraction)
   }
 
-  feeds_end = 3 + separation.feeds.size
+  feeds = printed_feeds(report, separation.feeds.size)
+  feeds_end = 3 + feeds.size
   total_at = feeds_end + 4
   expect rows.count(row => row.has("cheapest")) == 1
   for row in rows {
     feed_trays = row[3..feeds_end].map(word => whole_number(word))
-    stages = rebuilt(report, separation.curve, number(row[0]), whole_number(row[2]), feed_trays)
+    built = Built { feeds, reflux: number(row[0]), count: whole_number(row[2]), feed_trays }
+    stages = built.stages_for(separation.curve, top.fraction, bottom.fraction)
 
     // Where a tray lands right on the purity, the two calculations may round it to either side.
     expect stages[0].vapor >= top.fraction - 1e-14
     expect stages.size == 2 or stages[1].vapor < top.fraction + 1e-14
+
+    // Whichever product is drawn off at its printed flow, both are as pure as they're printed.
+    for top_flow in [
+      figures(report, "Distillate")[0],
+      feeds.sum(feed => feed.flow) - figures(report, "Bottoms")[0],
+    ] {
+      expect built.makes(
+        separation.curve,
+        top_flow,
+        top.fraction - half_digit(report, "Distillate"),
+        bottom.fraction + half_digit(report, "Bottoms"),
+      )
+    }
 
     costs = row[total_at - 3..total_at].map(word => whole_number(word))
     expect costs[0] == 5000 * whole_number(row[2]) and costs.sum() == whole_number(row[total_at])
@@ -154,6 +198,16 @@ test "ethanol's usual choices, built as printed, give the purities" {
   feed = Feed { flow: each(1000.0, 100.04), fraction: each(0.45, 0.33333) }
   (distillate, bottoms) = (each(0.74, 0.80004, 0.89429), each(0.001, 0.020049, 1e-5))
   check_as_printed(Column(Separation(ethanol_water(), [feed], distillate, bottoms)), [])
+}
+
+test "a column whose reboiler barely boils, built as printed, gives the purities" (
+  place: Percent,
+  decades: Decades,
+) {
+  feed = Feed { flow: 100.0, fraction: 0.3 + F64(place) / 700.0, q: each(0.0, -1.0) }
+  column = Column(Separation(ethanol_water(), [feed], 0.77, 0.3))
+  expect column.minimum.limit == :no_boilup
+  check_as_printed(column, [:times_minimum(1.0 + 1.0 / 10.0.powi(decades))])
 }
 
 test "the distillate that's printed draws off enough ethanol to clean the bottoms" {
