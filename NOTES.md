@@ -42,7 +42,9 @@
   0.1%, or its excess over the minimum by over 1%. One that gets no design for being too little is
   rounded down. Choices that come to the same ratio share a row.
 - The feeds and purities are printed with all the digits that were given, and the trays with as many
-  places as the purities. Rounding a product's flow moves neither impurity by more than about 5%.
+  places as the purities.
+- A product's flow has enough places that rounding it moves neither purity by over a tenth of its last
+  place, and takes no more than 1% of the vapor that any design has over the minimum.
 - An azeotrope is printed to the nearest figure, so a purity a hair short of that may be refused too.
 - With no `--reflux`, a minimum below 0.01 gets ratios from 0.02 to 2 in place of its multiples.
 - Each part of a cost is rounded to a whole unit. Of two equal totals, the lower reflux is cheapest.

@@ -32,12 +32,19 @@ pub fn round_ratio_down(ratio: F64) -> F64 {
 pub fn round_ratio_within(ratio: F64, tolerance: F64) -> F64 {
   claim identical(result, ratio) or result.is_near(ratio, tolerance)
 
-  for places in ratio_places..=15 {
-    rounded = ratio.round_to(places)
-    if rounded.is_near(ratio, tolerance) { return rounded }
+  round_within(ratio, ratio_places, tolerance)
+}
+
+// Rounds to `at_least` places, or to as many more as it takes to stay within `tolerance`.
+fn round_within(number: F64, at_least: Int, tolerance: F64) -> F64 {
+  claim identical(result, number) or result.is_near(number, tolerance)
+
+  for places in at_least..=15 {
+    rounded = number.round_to(places)
+    if rounded.is_near(number, tolerance) { return rounded }
   }
 
-  ratio
+  number
 }
 
 // A flow or a heat duty, with three digits and at least one decimal place.
@@ -45,10 +52,8 @@ pub fn amount_text(amount: F64) -> Text { amount.to_fixed(places_to_show(amount,
 
 pub fn given_amount_text(amount: F64) -> Text { exact_text(amount, places_to_show(amount, 1)) }
 
-// What's rounded off one product's flow ends up as impurity in the other. So this has enough places
-// to show two digits of an impurity's flow.
-pub fn product_flow_text(flow: F64, impurity_flow: F64) -> Text {
-  flow.to_fixed(places_to_show(min(flow, 10.0 * impurity_flow), 1))
+pub fn amount_text_within(amount: F64, tolerance: F64) -> Text {
+  given_amount_text(round_within(amount, places_to_show(amount, 1), tolerance))
 }
 
 // Every digit that it takes to read the same number back, and zeros to make up `places`.
@@ -75,8 +80,9 @@ expect amount_text(0.012345) == "0.0123"
 expect given_fraction_text(0.8) == "0.8000" and given_fraction_text(0.89429) == "0.89429"
 expect given_places(0.89429) == 5 and given_places(1e-300) == 100
 expect given_amount_text(60.0) == "60.0" and given_amount_text(100.04) == "100.04"
-expect product_flow_text(41.661771, 1.26) == "41.7"
-expect product_flow_text(41.661771, 0.00058) == "41.66177"
+expect amount_text_within(41.661771, 0.05) == "41.7"
+expect amount_text_within(41.661771, 0.000005) == "41.66177"
+expect amount_text_within(49.99999999999999, 0.000005) == "50.0"
 expect ratio_text(3.0) == "3.0000" and ratio_text(1.23456) == "1.23456"
 expect ratio_text(F64.infinity()) == "Infinity"
 expect round_ratio_down(each(1.2345, 1.23451, 1.23459)) == 1.2345

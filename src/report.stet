@@ -6,14 +6,14 @@ import ./costs { Rates }
 import ./curve { Curve, Point }
 import ./minimum_reflux { Minimum }
 import ./numbers {
-  amount_text, fraction_text, given_amount_text, given_fraction_text, given_places,
-  product_flow_text, ratio_text, round_ratio_down,
+  amount_text, amount_text_within, fraction_text, given_amount_text, given_fraction_text,
+  given_places, ratio_text, round_ratio_down,
 }
 import ./separation { Separation, Stream }
 
 pub fn text(column: Column, rates: Rates, choices: [Choice], best: Priced) -> Text {
   [
-    summary(column),
+    summary(column, choices),
     cost_table(column, rates, choices, best),
     tray_table(column.separation, best.design),
   ].join("\n")
@@ -25,7 +25,7 @@ pub fn no_design(column: Column, choices: [Choice]) -> Text {
   "no design at reflux {reasons.join(" or ")}; the minimum reflux is {minimum_text(column)}"
 }
 
-fn summary(column: Column) -> Text {
+fn summary(column: Column, choices: [Choice]) -> Text {
   separation = column.separation
   var rows: List<List<Text>> = [["Curve", curve_summary(separation.curve)]]
   for at, feed in separation.feeds {
@@ -33,8 +33,9 @@ fn summary(column: Column) -> Text {
     rows.push(["Feed {at + 1}", "{stream}, q = {feed.q}"])
   }
 
-  rows.push(["Distillate", product_text(separation, separation.distillate)])
-  rows.push(["Bottoms", product_text(separation, separation.bottoms)])
+  tolerance = flow_tolerance(column, choices)
+  rows.push(["Distillate", product_text(separation.distillate, tolerance)])
+  rows.push(["Bottoms", product_text(separation.bottoms, tolerance)])
   rows.push(["Minimum reflux", "{minimum_text(column)}, {limit_text(separation, column.minimum)}"])
   for warning in warnings(separation) { rows.push(["Warning", warning]) }
   unicode.format_table(rows, [])
@@ -130,8 +131,7 @@ fn reason_text(outcome: Outcome) -> Text {
 }
 
 fn tray_table(separation: Separation, design: Design) -> Text {
-  places =
-    max(given_places(separation.distillate.fraction), given_places(separation.bottoms.fraction))
+  places = purity_places(separation)
   var rows: List<List<Text>> = [["Tray", "Liquid x", "Vapor y"]]
   for at, tray in design.trays { rows.push(stage_cells("{at + 1}", tray, places)) }
   for at, tray in design.feed_trays { rows[tray].push("<- feed {at + 1}") }
@@ -148,10 +148,30 @@ fn stage_cells(name: Str, stage: Point, places: Int) -> List<Text> {
   [name, stage.liquid.to_fixed(places), stage.vapor.to_fixed(places)]
 }
 
-fn product_text(separation: Separation, product: Stream) -> Text {
-  (top, bottom) = (separation.distillate, separation.bottoms)
-  impurity_flow = min(top.flow * (1.0 - top.fraction), bottom.flow * bottom.fraction)
-  stream_text(product_flow_text(product.flow, impurity_flow), product.fraction)
+fn purity_places(separation: Separation) -> Int {
+  max(given_places(separation.distillate.fraction), given_places(separation.bottoms.fraction))
+}
+
+// How far a product's flow may be rounded, and still leave each column working as it's printed.
+fn flow_tolerance(column: Column, choices: [Choice]) -> F64 {
+  (top, bottom) = (column.separation.distillate, column.separation.bottoms)
+
+  // What's rounded off one product ends up in the other, where it mustn't show in the purity.
+  var tolerance = min(top.flow, bottom.flow) / 10.0.powi(purity_places(column.separation) + 1)
+
+  // The vapor is in proportion to the distillate, and a column near the minimum has little to
+  // spare.
+  for choice in choices {
+    if choice.outcome is not :priced(_) { continue }
+    spare_share = (choice.ratio - column.minimum.ratio) / (choice.ratio + 1.0)
+    tolerance = min(tolerance, top.flow * spare_share / 100.0)
+  }
+
+  tolerance
+}
+
+fn product_text(product: Stream, tolerance: F64) -> Text {
+  stream_text(amount_text_within(product.flow, tolerance), product.fraction)
 }
 
 fn stream_text(flow: Str, fraction: F64) -> Text {

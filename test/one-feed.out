@@ -1,7 +1,7 @@
 Curve           15 measured mixtures, with an azeotrope at 0.8943
 Feed 1          100.0 kmol/h at 0.3000, q = 1
-Distillate      35.9 kmol/h at 0.8000
-Bottoms         64.1 kmol/h at 0.0200
+Distillate      35.8974 kmol/h at 0.8000
+Bottoms         64.1026 kmol/h at 0.0200
 Minimum reflux  1.0538, a tangent pinch at x = 0.6058, y = 0.7004
 
 Yearly costs, at 5000 a tray, 10 a GJ of heating and 0.5 a GJ of cooling,

@@ -1,8 +1,8 @@
 Curve           15 measured mixtures, with an azeotrope at 0.8943
 Feed 1          60.0 kmol/h at 0.1500, q = 1
 Feed 2          40.0 kmol/h at 0.5000, q = 0
-Distillate      37.0 kmol/h at 0.7500
-Bottoms         63.0 kmol/h at 0.0200
+Distillate      36.986 kmol/h at 0.7500
+Bottoms         63.014 kmol/h at 0.0200
 Minimum reflux  0.7234, pinched by feed 2 at x = 0.1544, y = 0.5000
 
 Yearly costs, at 5000 a tray, 10 a GJ of heating and 0.5 a GJ of cooling,
