@@ -145,6 +145,27 @@ test "a purity beyond the azeotrope is refused with its composition" with scenar
   })
 }
 
+test "an azeotrope is never printed on the wrong side of the purity" with scenarios {
+  with_tool(() => {
+    write_file("above.csv", "x,y\n0.2,0.5\n0.6,0.7\n0.89434,0.89434\n")
+    expect run_command("above.csv -f 100,0.3 -d 0.89432 -b 0.2").stdout
+      .contains("with an azeotrope at 0.89434\n")
+
+    write_file("below.csv", "x,y\n0.2,0.5\n0.6,0.7\n0.89426,0.89426\n")
+    expect run_command("below.csv -f 100,0.3 -d 0.89428 -b 0.2").stderr
+      .contains("beyond the azeotrope at 0.89426,")
+  })
+}
+
+test "a warning gives the last measurement as it was written" with scenarios {
+  with_tool(() => {
+    write_file("middle.csv", "x,y\n0.20004,0.4\n0.69996,0.85\n")
+    report = run_command("middle.csv -f 100,0.4 -d 0.69998 -b 0.20002").stdout
+    expect report.contains("no mixture above x = 0.69996 was measured")
+    expect report.contains("no mixture below x = 0.20004 was measured")
+  })
+}
+
 test "any other job that no column can do is refused with the reason" with scenarios {
   with_tool(() => {
     write_file("high-boiling.csv", high_boiling)
