@@ -217,3 +217,25 @@ test "the distillate that's printed draws off enough ethanol to clean the bottom
   // No column can do better than to draw it off as the azeotrope.
   expect ((30.0 - drawn * 0.8943) / (100.0 - drawn)).to_fixed(4) == "0.0200"
 }
+
+test "a report's azeotropes and last measurements are on the right sides of its purities" (
+  job: HardJob,
+) {
+  separation = job.separation()
+  column = Column(separation) catch :beyond_precision { return }
+  (low, high) = (separation.bottoms.fraction, separation.distillate.fraction)
+  report = summary(column, [])
+
+  // The first figure on the line counts the mixtures.
+  shown = figures(report, "Curve")[1..]
+  expect shown.size == separation.curve.azeotropes.size
+  for at, azeotrope in separation.curve.azeotropes {
+    expect shown[at].is_near(azeotrope, 5.1e-5)
+    expect if azeotrope < low { shown[at] < low } else { shown[at] > high }
+  }
+
+  for line in report.lines() {
+    if line.contains("no mixture above") { expect figures(line, "Warning")[0] < high }
+    if line.contains("no mixture below") { expect figures(line, "Warning")[0] > low }
+  }
+}

@@ -1,4 +1,4 @@
-import ./samples { curve_of, ethanol_water, ideal_curve }
+import ./samples { Decades, End, HardJob, Job, Percent, curve_of, ethanol_water, ideal_curve }
 
 fn split(curve: Curve, bottoms: F64, feed: F64, distillate: F64) -> Separation {
   Separation(curve, [Feed { flow: 100.0, fraction: feed }], distillate, bottoms)
@@ -44,6 +44,29 @@ test "of two azeotropes, the one nearer the feed is named" {
   curve = curve_of([(0.2, 0.4), (0.5, 0.5), (0.6, 0.55), (0.7, 0.7), (0.8, 0.9)])
   expect refusal(curve, 0.1, 0.3, 0.9) == :beyond_azeotrope(:distillate, 0.5)
   expect refusal(curve, 0.1, 0.8, 0.9) == :beyond_azeotrope(:bottoms, 0.7)
+}
+
+// The composition that a refusal's message gives.
+fn named_azeotrope(refused: Impossible?) -> F64 {
+  message = "{refused else panic("it's refused")}"
+  figures = message.words().filter_map(word => word.trim_suffix(",").to_float())
+  figures.first() else panic("it has a figure")
+}
+
+test "a purity that's refused is past the azeotrope as it's printed" (
+  job: Job,
+  excess: Percent,
+  decades: Decades,
+) {
+  end = End { barrier: :crossing }
+  curve = HardJob { job, top: end, bottom: end }.separation().curve
+  [low, high] = curve.azeotropes else panic("there's one at each end")
+  (feed, past) = ((low + high) / 2.0, F64(excess) / 10.0.powi(4 + decades))
+
+  top = named_azeotrope(refusal(curve, feed - 0.1, feed, high + past))
+  expect top.is_near(high, 5.1e-5) and top <= high + past
+  bottom = named_azeotrope(refusal(curve, low - past, feed, feed + 0.1))
+  expect bottom.is_near(low, 5.1e-5) and bottom >= low - past
 }
 
 expect split(ideal_curve(2.5), 0.1, 0.5, 1.0) fails :pure(:distillate)
