@@ -45,6 +45,7 @@
   places as the purities.
 - A product's flow has enough places that rounding it moves neither purity by over a tenth of its last
   place, and takes no more than 1% of the vapor that any design has over the minimum.
-- An azeotrope is printed to the nearest figure, so a purity a hair short of that may be refused too.
+- An azeotrope is printed to the nearest figure, with enough places to show which side of it a purity
+  is on. So a purity a hair short of one run's figure may be refused too, with a longer one.
 - With no `--reflux`, a minimum below 0.01 gets ratios from 0.02 to 2 in place of its multiples.
 - Each part of a cost is rounded to a whole unit. Of two equal totals, the lower reflux is cheapest.

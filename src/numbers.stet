@@ -7,6 +7,13 @@ fn places_for(fraction: F64) -> Int { places_to_show(min(fraction, 1.0 - fractio
 
 pub fn fraction_text(fraction: F64) -> Text { fraction.to_fixed(places_for(fraction)) }
 
+// Has enough places to stay on its own side of a purity that's this far away. Digits past the
+// thirteenth are only rounding.
+pub fn fraction_text_apart(fraction: F64, distance: F64) -> Text {
+  places = places_for(fraction)
+  exact_text(round_within(fraction, places, max(distance / 2.0, 1e-13)), places)
+}
+
 // A composition that the user gave keeps all its digits.
 pub fn given_fraction_text(fraction: F64) -> Text { exact_text(fraction, places_for(fraction)) }
 
@@ -75,6 +82,9 @@ expect fraction_text(0.99) == "0.9900"
 expect fraction_text(0.999) == "0.99900"
 expect fraction_text(0.00001234) == "0.0000123"
 expect fraction_text(1.0) == "1.0000"
+expect fraction_text_apart(0.894341, 0.1) == "0.8943"
+expect fraction_text_apart(0.894341, 0.00002) == "0.89434"
+expect fraction_text_apart(0.5000000000000001, 0.0) == "0.5000"
 expect amount_text(1234.56) == "1234.6"
 expect amount_text(0.012345) == "0.0123"
 expect given_fraction_text(0.8) == "0.8000" and given_fraction_text(0.89429) == "0.89429"

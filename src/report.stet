@@ -3,11 +3,11 @@ import unicode
 import ./column { Column, Design }
 import ./comparison { Choice, Outcome, Priced }
 import ./costs { Rates }
-import ./curve { Curve, Point }
+import ./curve { Point }
 import ./minimum_reflux { Minimum }
 import ./numbers {
-  amount_text, amount_text_within, fraction_text, given_amount_text, given_fraction_text,
-  given_places, ratio_text, round_ratio_down,
+  amount_text, amount_text_within, fraction_text, fraction_text_apart, given_amount_text,
+  given_fraction_text, given_places, ratio_text, round_ratio_down,
 }
 import ./separation { Separation, Stream }
 
@@ -27,7 +27,7 @@ pub fn no_design(column: Column, choices: [Choice]) -> Text {
 
 fn summary(column: Column, choices: [Choice]) -> Text {
   separation = column.separation
-  var rows: List<List<Text>> = [["Curve", curve_summary(separation.curve)]]
+  var rows: List<List<Text>> = [["Curve", curve_summary(separation)]]
   for at, feed in separation.feeds {
     stream = stream_text(given_amount_text(feed.flow), feed.fraction)
     rows.push(["Feed {at + 1}", "{stream}, q = {feed.q}"])
@@ -46,19 +46,15 @@ fn warnings(separation: Separation) -> List<Text> {
   segments = separation.curve.segments
   (leanest, richest) = (segments[0].end.liquid, segments[segments.size - 1].start.liquid)
   var found = List<Text>()
-  if separation.distillate.fraction > richest {
-    found.push(
-      "no mixture above x = {fraction_text(richest)} was measured, so the curve there is a guess"
-    )
-  }
+  if separation.distillate.fraction > richest { found.push(unmeasured_text("above", richest)) }
 
-  if separation.bottoms.fraction < leanest {
-    found.push(
-      "no mixture below x = {fraction_text(leanest)} was measured, so the curve there is a guess"
-    )
-  }
+  if separation.bottoms.fraction < leanest { found.push(unmeasured_text("below", leanest)) }
 
   found
+}
+
+fn unmeasured_text(side: Str, last: F64) -> Text {
+  "no mixture {side} x = {given_fraction_text(last)} was measured, so the curve there is a guess"
 }
 
 // This rounds down, so that the figure that's printed is itself refused.
@@ -178,8 +174,14 @@ fn stream_text(flow: Str, fraction: F64) -> Text {
   "{flow} kmol/h at {given_fraction_text(fraction)}"
 }
 
-fn curve_summary(curve: Curve) -> Text {
-  places = curve.azeotropes.map(azeotrope => fraction_text(azeotrope)).join(", ")
+fn azeotrope_text(separation: Separation, azeotrope: F64) -> Text {
+  (low, high) = (separation.bottoms.fraction, separation.distillate.fraction)
+  fraction_text_apart(azeotrope, min((azeotrope - low).abs(), (azeotrope - high).abs()))
+}
+
+fn curve_summary(separation: Separation) -> Text {
+  curve = separation.curve
+  places = curve.azeotropes.map(azeotrope => azeotrope_text(separation, azeotrope)).join(", ")
   azeotropes = match curve.azeotropes.size {
     0 => "no azeotrope"
     1 => "an azeotrope at {places}"

@@ -1,5 +1,6 @@
 // These tests go by the printed figures alone, as an engineer would.
 import ./comparison { Reflux }
+import ./curve { Curve }
 import ./feed { Feed }
 import ./samples { Decades, HardJob, Job, Percent, ethanol_water, least_lift }
 

@@ -1,7 +1,7 @@
 // The job that a column has to do: split these feeds into two products of these purities.
 import ./curve { Curve, Fraction, Point, lists_what_is_shown, shows_azeotrope }
 import ./feed { Feed }
-import ./numbers { fraction_text }
+import ./numbers { fraction_text_apart, given_fraction_text }
 
 // A purity this close to an azeotrope is at it. Only rounding could tell them apart.
 const azeotrope_margin = 1e-12
@@ -25,7 +25,7 @@ pub type Product = distillate | bottoms
 
 // Why no column can do the job, at any reflux.
 pub type Impossible =
-  | beyond_azeotrope(Product, azeotrope: F64)
+  | beyond_azeotrope(Product, purity: F64, azeotrope: F64)
   | pure(Product)
   | feed_not_between(number: Int)
   | not_volatile(liquid: F64)
@@ -34,15 +34,17 @@ pub type Impossible =
 pub Impossible is Shown {
   fn text(self) -> Text {
     match self {
-      :beyond_azeotrope(product, azeotrope) =>
-        "the {product.name} purity is at or beyond the azeotrope at {fraction_text(azeotrope)}, "
+      :beyond_azeotrope(product, purity, azeotrope) => {
+        place = fraction_text_apart(azeotrope, (azeotrope - purity).abs())
+        "the {product.name} purity is at or beyond the azeotrope at {place}, "
           + "where vapor and liquid have the same makeup"
+      }
       :pure(product) => "no number of trays makes the {product.name} perfectly pure"
       :feed_not_between(number) =>
         "feed {number} has to be richer than the bottoms and leaner than the distillate"
       :not_volatile(liquid) =>
-        "the vapor is no richer than the liquid at {fraction_text(liquid)}; give the curve, feeds "
-          + "and purities as fractions of the liquid that's more volatile there"
+        "the vapor is no richer than the liquid at {given_fraction_text(liquid)}; give the curve, "
+          + "feeds and purities as fractions of the liquid that's more volatile there"
       :beyond_precision => "the compositions are too close together to calculate with"
     }
   }
@@ -67,17 +69,17 @@ pub fn Separation.new(
   // This goes by the measurements, so it would fail if the fit overlooked an azeotrope.
   claim every measured: List<Point> {
     if (old curve).is_fit_of(measured) and shows_azeotrope(measured, bottoms, distillate) {
-      fails Impossible.beyond_azeotrope(_, _)
+      fails Impossible.beyond_azeotrope(_, _, _)
     }
   }
 
   // The refusal names one of the curve's azeotropes.
   claim if (old curve).azeotropes.any(azeotrope => bottoms <= azeotrope <= distillate) {
-    fails Impossible.beyond_azeotrope(_, named) and (old curve).azeotropes.has(named)
+    fails Impossible.beyond_azeotrope(_, _, named) and (old curve).azeotropes.has(named)
   }
 
   // That one is in the way, and none that's in the way is nearer the feeds.
-  claim if fails Impossible.beyond_azeotrope(_, named) {
+  claim if fails Impossible.beyond_azeotrope(_, _, named) {
     bottoms - 1e-12 <= named <= distillate + 1e-12 and every other in (old curve).azeotropes {
       not (bottoms <= other <= distillate
         and (other - mixed_fraction(old feeds)).abs() < (named - mixed_fraction(old feeds)).abs())
@@ -105,8 +107,11 @@ pub fn Separation.new(
 
   mixed = mixed_fraction(feeds)
   if azeotrope_in_the_way(curve.azeotropes, bottoms, distillate, mixed) is some(azeotrope) {
-    product: Product = if azeotrope >= mixed { :distillate } else { :bottoms }
-    fail Impossible.beyond_azeotrope(product, azeotrope)
+    if azeotrope >= mixed {
+      fail Impossible.beyond_azeotrope(:distillate, distillate, azeotrope)
+    }
+
+    fail Impossible.beyond_azeotrope(:bottoms, bottoms, azeotrope)
   }
 
   if distillate == 1.0 { fail Impossible.pure(:distillate) }

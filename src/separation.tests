@@ -17,33 +17,35 @@ test "the products carry off all of each liquid" {
 }
 
 test "a distillate at or beyond the azeotrope is refused" {
-  expect refusal(ethanol_water(), 0.01, 0.3, each(0.8943, 0.8944, 0.99, 1.0))
-    == :beyond_azeotrope(:distillate, 0.8943)
+  purity = each(0.8943, 0.8944, 0.99, 1.0)
+  expect refusal(ethanol_water(), 0.01, 0.3, purity)
+    == :beyond_azeotrope(:distillate, purity, 0.8943)
   expect split(ethanol_water(), 0.01, 0.3, 0.8942).distillate.fraction == 0.8942
 }
 
 test "an azeotrope between two measurements is refused, however it was rounded" {
   curve = curve_of([(0.2, 0.3), (0.4, 0.45), (0.6, 0.55), (0.8, 0.7)])  // It's symmetric about 0.5.
   expect split(curve, 0.1, 0.3, each(0.5, 0.4999999999999999, 0.55)) fails :beyond_azeotrope(
-    :distillate, _,
+    :distillate, _, _,
   )
 }
 
 test "bottoms beyond a high-boiling azeotrope are refused" {
   curve = curve_of([(0.2, 0.15), (0.35, 0.35), (0.6, 0.7)])
-  expect refusal(curve, each(0.0, 0.1, 0.35), 0.6, 0.9) == :beyond_azeotrope(:bottoms, 0.35)
+  purity = each(0.0, 0.1, 0.35)
+  expect refusal(curve, purity, 0.6, 0.9) == :beyond_azeotrope(:bottoms, purity, 0.35)
   expect split(curve, 0.36, 0.6, 0.9).bottoms.fraction == 0.36
 }
 
 test "a curve that only touches the diagonal has an azeotrope too" {
   expect refusal(curve_of([(0.2, 0.4), (0.5, 0.5), (0.7, 0.9)]), 0.1, 0.3, 0.9)
-    == :beyond_azeotrope(:distillate, 0.5)
+    == :beyond_azeotrope(:distillate, 0.9, 0.5)
 }
 
 test "of two azeotropes, the one nearer the feed is named" {
   curve = curve_of([(0.2, 0.4), (0.5, 0.5), (0.6, 0.55), (0.7, 0.7), (0.8, 0.9)])
-  expect refusal(curve, 0.1, 0.3, 0.9) == :beyond_azeotrope(:distillate, 0.5)
-  expect refusal(curve, 0.1, 0.8, 0.9) == :beyond_azeotrope(:bottoms, 0.7)
+  expect refusal(curve, 0.1, 0.3, 0.9) == :beyond_azeotrope(:distillate, 0.9, 0.5)
+  expect refusal(curve, 0.1, 0.8, 0.9) == :beyond_azeotrope(:bottoms, 0.1, 0.7)
 }
 
 // The composition that a refusal's message gives.
@@ -63,9 +65,9 @@ test "a purity that's refused is past the azeotrope as it's printed" (
   [low, high] = curve.azeotropes else panic("there's one at each end")
   (feed, past) = ((low + high) / 2.0, F64(excess) / 10.0.powi(4 + decades))
 
-  top = named_azeotrope(refusal(curve, feed - 0.1, feed, high + past))
+  top = named_azeotrope(refusal(curve, (low + feed) / 2.0, feed, high + past))
   expect top.is_near(high, 5.1e-5) and top <= high + past
-  bottom = named_azeotrope(refusal(curve, low - past, feed, feed + 0.1))
+  bottom = named_azeotrope(refusal(curve, low - past, feed, (feed + high) / 2.0))
   expect bottom.is_near(low, 5.1e-5) and bottom >= low - past
 }
 
