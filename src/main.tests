@@ -266,6 +266,19 @@ test "a curve that can't be used is explained" with scenarios {
   })
 }
 
+test "other columns are ignored, even if they share a name or aren't UTF-8" with scenarios {
+  with_tool(() => {
+    write_file("plain.csv", "x,y\n0.2,0.5\n0.6,0.8\n")
+    write_file("errors.csv", "x,error,y,error\n0.2,0.01,0.5,0.02\n0.6,0.01,0.8,0.02\n")
+
+    // Excel on Windows saves the degree sign as this one byte.
+    write_file("excel.csv", concat(["x,y,T ", [0xb0], "C\r\n0.2,0.5,83\r\n0.6,0.8,79\r\n"]))
+    plain = run_command("plain.csv {job}")
+    expect plain.exit_code == 0
+    expect run_command("{each("errors", "excel")}.csv {job}") == plain
+  })
+}
+
 test "measurements that can't be fitted are named" with scenarios {
   with_tool(() => {
     for (text, message) in [
