@@ -279,6 +279,38 @@ test "other columns are ignored, even if they share a name or aren't UTF-8" with
   })
 }
 
+// A column that isn't x or y. Its `place` is how many of those two come before it.
+data OtherColumn { place: Place, name: List<u8>, cell: List<u8> }
+type Place = Int where 0 <= it <= 2
+
+fn csv_line(x: Str, y: Str, others: [(Place, List<u8>)]) -> List<u8> {
+  var cells = List<List<u8>>()
+  for place in 0..=2 {
+    for (other_place, cell) in others {
+      if other_place == place { cells.push(concat([`"`, cell.replace(`"`, `""`), `"`])) }
+    }
+
+    if place < 2 {
+      cells.push(concat([if place == 0 { x } else { y }]))
+    }
+  }
+
+  concat([cells.join(","), "\n"])
+}
+
+test "no other column changes the report, whatever it holds" (columns: List<OtherColumn>)
+    with scenarios {
+  others = columns.filter(column => column.name.trim().lower_ascii() is not ['x'] | ['y'])
+  names = others.map(column => (column.place, column.name))
+  cells = others.map(column => (column.place, column.cell))
+  with_tool(() => {
+    write_file("plain.csv", "x,y\n0.4,0.7\n")
+    write_file("wide.csv", concat([csv_line("x", "y", names), csv_line("0.4", "0.7", cells)]))
+    plain = run_command("plain.csv {job} -r 3")
+    expect plain.exit_code == 0 and run_command("wide.csv {job} -r 3") == plain
+  })
+}
+
 test "measurements that can't be fitted are named" with scenarios {
   with_tool(() => {
     for (text, message) in [
