@@ -36,6 +36,8 @@
 - If several azeotropes are in the way, the one that's nearest the mixed feeds is named.
 - The curve's rows may be in any order, and a repeated row counts once. A curve whose y falls as x
   rises, or that gives one x two y's, is refused and not smoothed.
+- The names x and y may be in either case, and each has to head just one column. The other columns may
+  share a name and needn't be UTF-8, but every row needs a cell for each. A UTF-16 file is refused.
 - The minimum reflux is printed rounded down, so that the printed figure gets no design either.
 - A reflux is printed with every digit that its column was designed for. A ratio is used as given. A
   multiple of the minimum is first rounded to four places, or to more if that would change it by over

@@ -3,35 +3,55 @@
 import csv
 import ./curve { Curve, Fraction, Point }
 
-pub type BadFile = missing_column | bad_cell(line: Int, column: Text)
+pub type BadFile =
+  | utf16
+  | missing_column
+  | repeated_column(Text)
+  | bad_cell(line: Int, column: Text)
 
 BadFile is Shown {
   fn text(self) -> Text {
     match self {
+      :utf16 => "it's UTF-16 text; save it as UTF-8"
       :missing_column => "the first line has to name the columns x and y"
+      :repeated_column(column) => "two columns are named {column}"
       :bad_cell(line, column) => "line {line}: {column} must be a mole fraction from 0 to 1"
     }
   }
 }
 
-pub fn parse(text: Str) -> Curve {
-  var rows = csv.named_reader(text, ',')
-  rows.rename_columns(name => name.trim().lower_ascii())
-  if not rows.names.has("x") or not rows.names.has("y") { fail BadFile.missing_column }
+pub fn parse(file: [u8]) -> Curve {
+  if file is [0xff, 0xfe, ..] | [0xfe, 0xff, ..] { fail BadFile.utf16 }
+
+  // The other columns may be in a spreadsheet's own encoding, and may share a name, which
+  // `csv.named_reader` would refuse.
+  text = file.utf8_lossy()
+  var rows = csv.reader(text, ',')
+  if not rows.next() { fail BadFile.missing_column }
+  names = rows.row.map(name => name.trim().lower_ascii())
+  (x, y) = (find_column(names, "x"), find_column(names, "y"))
 
   var points = List<Point>()
   while rows.next() {
-    points.push(Point { liquid: fraction_in(rows, "x"), vapor: fraction_in(rows, "y") })
+    // A stray comma, such as a decimal one, would move the cells after it.
+    if rows.row.size != names.size {
+      fail csv.ParseError { line: rows.line, kind: :wrong_cell_count }
+    }
+
+    liquid = fraction_in(rows.row[x]) else fail BadFile.bad_cell(rows.line, "x")
+    vapor = fraction_in(rows.row[y]) else fail BadFile.bad_cell(rows.line, "y")
+    points.push(Point { liquid, vapor })
   }
 
   Curve.fit(points)
 }
 
-fn fraction_in(rows: csv.Reader, column: Str) -> Fraction {
-  cell = rows.get(column) else panic("a row has a cell for each column")
-  number = cell.trim().to_float() else fail BadFile.bad_cell(rows.line, column)
-  Fraction.of(number) else fail BadFile.bad_cell(rows.line, column)
+fn find_column(names: [Text], wanted: Str) -> Int {
+  if names.count(name => name == wanted) > 1 { fail BadFile.repeated_column(wanted) }
+  names.find_where(name => name == wanted) else fail BadFile.missing_column
 }
+
+fn fraction_in(cell: Str) -> Fraction? { Fraction.of(try cell.trim().to_float()) }
 
 test "columns are found by name, as a spreadsheet writes them" {
   expect parse("\u{feff}T, Y ,X\r\n90, 0.7 ,0.4\r\n\r\n").vapor_over(0.4) == 0.7
@@ -45,3 +65,6 @@ test "a bad cell is named by its line and column" {
 expect parse("0.1,0.3\n0.4,0.7\n") fails BadFile.missing_column
 expect parse("") fails _
 expect parse("x,y\n0.4\n") fails csv.ParseError { line: 2, .. }
+expect parse("x,y\n0,4,0,7\n") fails csv.ParseError { line: 2, kind: :wrong_cell_count }
+expect parse("x,y,X\n0.4,0.7,0.67\n") fails BadFile.repeated_column("x")
+expect parse([0xff, 0xfe, 'x', 0]) fails BadFile.utf16

@@ -50,8 +50,8 @@ fn Options.rates(self) -> Rates {
 type Failure = no_design(Text) | bad_input(Text) | lost_output(Text)
 
 fn run(options: Options) {
-  text = io.read_text(options.curve.path()) catch e { fail Failure.bad_input(e.unquoted()) }
-  curve = curve_file.parse(text) catch e { fail Failure.bad_input("{options.curve.text()}: {e}") }
+  file = io.read(options.curve.path()) catch e { fail Failure.bad_input(e.unquoted()) }
+  curve = curve_file.parse(file) catch e { fail Failure.bad_input("{options.curve.text()}: {e}") }
   column = Column(Separation(curve, options.feeds, options.distillate, options.bottoms)) catch e {
     fail Failure.no_design("{e}")
   }
