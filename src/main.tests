@@ -135,6 +135,18 @@ test "a purity outside the measured mixtures gets a warning" with scenarios {
   })
 }
 
+test "a minimum that rests on a guess says so, even with no design" with scenarios {
+  with_tool(() => {
+    // These measurements stop short of the azeotrope, so the fit can't know that 0.95 is beyond it.
+    write_file("short.csv", ethanol_water.replace("0.8943,0.8943,78.15\n", ""))
+    expect run_command("short.csv -f 100,0.3 -d 0.95 -b 0.02 -r 2") == refusal(
+      1,
+      "no design at reflux 2.0000 (at or below the minimum); the minimum reflux is 10.2904; "
+        + "no mixture above x = 0.7472 was measured, so the curve there is a guess",
+    )
+  })
+}
+
 test "a purity beyond the azeotrope is refused with its composition" with scenarios {
   with_tool(() => {
     expect run_command("ethanol.csv -f 100,0.3 -d 0.95 -b 0.02") == refusal(
