@@ -2,7 +2,7 @@
 import ./comparison { Reflux }
 import ./curve { Curve }
 import ./feed { Feed }
-import ./samples { Decades, HardJob, Job, Percent, ethanol_water, least_lift }
+import ./samples { Decades, HardJob, Job, Percent, ethanol_water, least_lift, rough_points }
 
 const rates = Rates {
   tray_price: 5000.0,
@@ -239,4 +239,13 @@ test "a report's azeotropes and last measurements are on the right sides of its 
     if line.contains("no mixture above") { expect figures(line, "Warning")[0] < high }
     if line.contains("no mixture below") { expect figures(line, "Warning")[0] > low }
   }
+}
+
+test "whatever gives the minimum warns of each purity outside the measurements" (job: Job) {
+  column = Column(job.separation())
+  liquids = rough_points(job.first_point, job.more_points).map(point => point.liquid)
+  (low, high) = (column.separation.bottoms.fraction, column.separation.distillate.fraction)
+  output = printed(column, [:ratio(each(0.0, 0.9, 2.0) * column.minimum.ratio)])
+  expect output.contains("no mixture above") == liquids.all(liquid => liquid < high)
+  expect output.contains("no mixture below") == liquids.all(liquid => liquid > low)
 }
