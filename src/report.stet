@@ -22,7 +22,12 @@ pub fn text(column: Column, rates: Rates, choices: [Choice], best: Priced) -> Te
 // Says why none of the choices has a design.
 pub fn no_design(column: Column, choices: [Choice]) -> Text {
   reasons = choices.map(choice => "{ratio_text(choice.ratio)} ({reason_text(choice.outcome)})")
-  "no design at reflux {reasons.join(" or ")}; the minimum reflux is {minimum_text(column)}"
+  var parts: List<Text> = [
+    "no design at reflux {reasons.join(" or ")}",
+    "the minimum reflux is {minimum_text(column)}",
+  ]
+  parts.append(warnings(column.separation))
+  parts.join("; ")
 }
 
 fn summary(column: Column, choices: [Choice]) -> Text {
