@@ -78,3 +78,7 @@ test "points that no mixture could give are refused" {
   expect curve_of([(0.4, 0.7), (0.5, 0.69)]) fails :falls(_, _)
   expect curve_of([(1e-320, 0.5)]) fails :too_close(_, _)
 }
+
+test "a chord so steep that the fit would overflow is refused" {
+  expect curve_of([(6e-309, 0.9), (7e-309, 0.9), (0.6, 0.95)]) fails :too_close(_, _)
+}
