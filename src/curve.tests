@@ -82,3 +82,18 @@ test "points that no mixture could give are refused" {
 test "a chord so steep that the fit would overflow is refused" {
   expect curve_of([(6e-309, 0.9), (7e-309, 0.9), (0.6, 0.95)]) fails :too_close(_, _)
 }
+
+test "however far a curve is squeezed toward 0, it's refused or its fit stays between its points" (
+  first: (Percent, Percent),
+  second: (Percent, Percent),
+  third: (Percent, Percent),
+) {
+  var points = rough_points(first, [second, third])
+  while points[0].liquid > 0.0 {
+    for edit point in points { point.liquid /= 2.0 }
+    curve = Curve.fit(points) catch BadCurve(_) { continue }
+    for segment in curve.segments {
+      expect segment.start.vapor - 1e-14 <= segment.vapor.at(0.3) <= segment.end.vapor + 1e-14
+    }
+  }
+}
