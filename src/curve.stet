@@ -6,6 +6,9 @@ part proofs/curve
 
 import ./cubic { Cubic, bisect }
 
+// The fit's slope can be three times a chord's, and mustn't overflow.
+const steepest_chord = F64.max_value() / 4.0
+
 // A mole fraction of the liquid that's recovered at the top of the column.
 pub type Fraction = F64 where 0.0 <= it <= 1.0, "must be a mole fraction from 0 to 1"
 
@@ -181,7 +184,7 @@ fn checked_points(measured: [Point]) -> List<Point> {
     (before, after) = (points[at - 1], points[at])
     if before.liquid == after.liquid { fail BadCurve.two_vapors(before, after) }
     if after.vapor < before.vapor { fail BadCurve.falls(before, after) }
-    if not Chord.of(before, after).slope.is_finite() { fail BadCurve.too_close(before, after) }
+    if Chord.of(before, after).slope > steepest_chord { fail BadCurve.too_close(before, after) }
   }
 
   points
