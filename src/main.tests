@@ -120,6 +120,16 @@ test "the report says what sets the minimum reflux" with scenarios {
   })
 }
 
+test "a minimum of 0 isn't divided by, however it was rounded" with scenarios {
+  with_tool(() => {
+    // The feed brings 50 kmol/h of vapor, which is just the distillate.
+    report = run_command("ethanol.csv -f 100,0.3,0.5 -d 0.4 -b 0.2 -r 0.5").stdout
+    row = report.lines().first_where(line => line.ends_with("cheapest")) else panic("one is")
+    expect row.words().list()[..2] == ["0.5000", "-"]
+    expect report.contains("0.0000, so any reflux will do")
+  })
+}
+
 test "a purity outside the measured mixtures gets a warning" with scenarios {
   with_tool(() => {
     write_file("middle.csv", "x,y\n0.2,0.4\n0.7,0.85\n")
