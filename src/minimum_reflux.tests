@@ -1,5 +1,5 @@
 import ./feed { Feed }
-import ./samples { HardJob, Job, curve_of, ethanol_water, ideal_curve, least_lift }
+import ./samples { HardJob, Job, Percent, curve_of, ethanol_water, ideal_curve, least_lift }
 
 fn ideal_minimum(feeds: [Feed], distillate: F64, bottoms: F64) -> Minimum {
   find(Separation(ideal_curve(2.5), feeds, distillate, bottoms))
@@ -47,6 +47,17 @@ test "with a vapor feed, the reboiler can stop before anything pinches" {
 
 expect ideal_minimum([Feed { flow: 100.0, fraction: 0.5 }], 0.7, 0.1)
   == Minimum { ratio: 0.0, limit: :no_reflux }
+
+test "a job that's just on the edge of needing reflux has no minimum" (vapor_share: Percent) {
+  curve = curve_of([(0.2, 0.45), (0.5, 0.7), (0.8, 0.95)])
+  share = F64(vapor_share) / 100.0
+
+  // The feed flashes to a liquid of 0.5 and a vapor of 0.7, which is the distillate. That's a
+  // pinch, and with bottoms of 0.5 it also leaves the reboiler nothing to do.
+  feed = Feed { flow: each(100.0, 37.0), fraction: 0.5 + 0.2 * share, q: 1.0 - share }
+  expect find(Separation(curve, [feed], 0.7, each(0.5, 0.1)))
+    == Minimum { ratio: 0.0, limit: :no_reflux }
+}
 
 expect ideal_minimum([Feed { flow: 100.0, fraction: 2e-320 }], 0.7, 1e-320) fails :beyond_precision
 
