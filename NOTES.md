@@ -27,7 +27,8 @@
 - Stepping starts at the reboiler, so the bottoms are exactly as asked, and the spare part of a tray
   shows as a top vapor that's a little richer than asked.
 - Reflux that's within a billionth of the minimum (times one plus the minimum) counts as the
-  minimum, and a purity within 1e-12 of an azeotrope counts as at it.
+  minimum, a minimum of up to 1e-10 counts as 0, and a purity within 1e-12 of an azeotrope counts as
+  at it.
 - A job is refused if the fitted vapor, at a purity or a pinch, is within rounding of its liquid
   (2e-15 of it). That can happen at high purity on a curve that hugs the diagonal.
 - A reflux that needs over 100,000 trays gets no design.

@@ -12,6 +12,10 @@ import ./separation { Impossible, Separation }
 // Where the vapor is no richer than the liquid by this share, a pinch could be lost in rounding.
 const rounding_error = 2e-15
 
+// Rounding can leave this much of a minimum that's really 0. It's well inside the margin of reflux
+// that a column refuses anyway.
+const negligible_ratio = 1e-10
+
 // What goes wrong at the minimum.
 pub type Limit =
   | pinch(Point)  // An operating line touches the curve here.
@@ -40,7 +44,7 @@ pub fn find(separation: Separation) -> Minimum {
 
 fn Minimum.raise_to(edit self, ratio: F64, limit: Limit) {
   if not ratio.is_finite() { fail Impossible.beyond_precision }
-  if ratio > @ratio { self = Minimum { ratio, limit } }
+  if ratio > max(@ratio, negligible_ratio) { self = Minimum { ratio, limit } }
 }
 
 // The section whose operating line is furthest below this point, whatever the reflux.
