@@ -48,6 +48,19 @@ test "of two azeotropes, the one nearer the feed is named" {
   expect refusal(curve, 0.1, 0.8, 0.9) == :beyond_azeotrope(:bottoms, 0.1, 0.7)
 }
 
+test "with several feeds, the larger flow decides which azeotrope is named" {
+  curve = curve_of([(0.2, 0.4), (0.5, 0.5), (0.6, 0.55), (0.7, 0.7), (0.8, 0.9)])
+  (lean, rich) = (Feed { flow: 1.0, fraction: 0.3 }, Feed { flow: 1.0, fraction: 0.8 })
+
+  // These mix to 0.425 and 0.675.
+  expect Separation(curve, [rich, Feed { ..lean, flow: 3.0 }], 0.9, 0.1) fails :beyond_azeotrope(
+    :distillate, _, named,
+  ) and named == 0.5
+  expect Separation(curve, [lean, Feed { ..rich, flow: 3.0 }], 0.9, 0.1) fails :beyond_azeotrope(
+    :distillate, _, named,
+  ) and named == 0.7
+}
+
 // The composition that a refusal's message gives.
 fn named_azeotrope(refused: Impossible?) -> F64 {
   message = "{refused else panic("it's refused")}"
