@@ -8,9 +8,15 @@
 - **What goes into a yearly cost?** The spec names only trays and heat. Here it's a price for each
   tray, plus the reboiler's heat and the condenser's cooling. A tray's price doesn't grow with the
   column's width.
-- **Should a very high purity past the last measurement be refused?** Here it only gets a warning. If
-  the last points head for the diagonal, the fit hugs it and doesn't invent an azeotrope, so the
-  minimum reflux there can be huge, and rests on that guess.
+- **Should a purity past the last measurement be refused?** Here it only gets a warning, and the guess
+  can be wrong either way. Ethanol's curve without its azeotrope gets a 101-tray design for 0.95,
+  which no column can make. An ideal mixture that's measured only up to 0.5 can get 7 trays where it
+  needs 9. Refusing would rule out most high purities, since few curves are measured that far.
+- **Should the command search for the cheapest reflux?** Here it's only the cheapest of those
+  compared, and nothing says when that's the last of them. A small plant can do better above the usual
+  `3x`: for ethanol with `-f 1,0.3 -d 0.6 -b 0.02`, `-r 2` costs 15% less than the one that's picked.
+- **Should a minimum in the millions be printed with fewer digits?** On a curve that hugs the
+  diagonal, just short of where the job is refused, only its first two or three are right.
 
 ## Rules that must always hold
 1. A column that's built as printed gives the purities that I asked for. The tray count is a whole
@@ -32,7 +38,8 @@
 - A job is refused if the fitted vapor, at a purity or a pinch, is within rounding of its liquid
   (2e-15 of it). That can happen at high purity on a curve that hugs the diagonal.
 - A reflux that needs over 100,000 trays gets no design.
-- Each feed has to lie strictly between the two purities, and neither purity may be 0 or 1.
+- Each feed has to lie strictly between the two purities, and neither purity may be 0 or 1. If both
+  purities are past an azeotrope from a feed, it's the feed that the refusal names.
 - A feed's flow is from 1e-9 to 1e12, and its q from -10 to 10.
 - If several azeotropes are in the way, the one that's nearest the mixed feeds is named.
 - The curve's rows may be in any order, and a repeated row counts once. A curve whose y falls as x
