@@ -4,6 +4,9 @@ import server/scenarios { CommandResult, run_command, start_command, write_file 
 const ethanol_water: Str = embed "../examples/ethanol-water.csv"
 const one_feed_report: Str = embed "../test/one-feed.out"
 const two_feeds_report: Str = embed "../test/two-feeds.out"
+const out_of_reach_top_report: Str = embed "../test/out-of-reach-top.out"
+const out_of_reach_bottom_report: Str = embed "../test/out-of-reach-bottom.out"
+const within_reach_report: Str = embed "../test/within-reach.out"
 const high_boiling = "x,y\n0.2,0.15\n0.35,0.35\n0.6,0.7\n"
 const job = "--feed 100,0.3 --distillate 0.8 --bottoms 0.02"
 
@@ -154,6 +157,40 @@ test "a minimum that rests on a guess says so, even with no design" with scenari
       "no design at reflux 2.0000 (at or below the minimum); the minimum reflux is 10.2904; "
         + "no mixture above x = 0.7472 was measured, so the curve there is a guess",
     )
+  })
+}
+
+test "a purity that the measurements put out of reach gets a second warning" with scenarios {
+  with_tool(() => {
+    write_file("top.csv", "x,y\n0.2,0.53\n0.4,0.62\n0.6,0.7\n")
+    expect run_command("top.csv -f 100,0.3 -d 0.77 -b 0.2 -r 5")
+      == CommandResult { stdout: out_of_reach_top_report }
+    expect run_command("top.csv -f 100,0.3 -d 0.76 -b 0.2 -r 5")
+      == CommandResult { stdout: within_reach_report }
+
+    write_file("bottom.csv", "x,y\n0.4,0.5\n0.6,0.78\n0.8,0.93\n")
+    expect run_command("bottom.csv -f 100,0.6 -d 0.8 -b 0.14 -r 8")
+      == CommandResult { stdout: out_of_reach_bottom_report }
+  })
+}
+
+test "ethanol past its unmeasured azeotrope is warned of, with a design or without" with scenarios {
+  with_tool(() => {
+    write_file(
+      "short.csv",
+      "x,y\n0.05,0.30\n0.1,0.42\n0.2,0.53\n0.3,0.58\n0.5,0.66\n0.7,0.755\n0.8,0.82\n",
+    )
+    command = "short.csv -f 100,0.3 -d 0.95 -b 0.05"
+    warning = "the measurements head for an azeotrope near x = 0.8571, "
+      + "so the distillate purity may be out of reach\n"
+
+    designed = run_command(command)
+    expect designed.exit_code == 0 and designed.stdout.contains(" 125 ideal trays")
+    expect designed.stdout.contains("is a guess\nWarning         {warning}")
+
+    refused = run_command("{command} -r 2")
+    expect refused.exit_code == 1 and refused.stdout == ""
+    expect refused.stderr.ends_with("is a guess; {warning}")
   })
 }
 
