@@ -1,5 +1,6 @@
 // These tests run the real main on a simulated machine.
 import server/scenarios { CommandResult, run_command, start_command, write_file }
+import ./samples { Job, Percent }
 
 const ethanol_water: Str = embed "../examples/ethanol-water.csv"
 const one_feed_report: Str = embed "../test/one-feed.out"
@@ -191,6 +192,37 @@ test "ethanol past its unmeasured azeotrope is warned of, with a design or witho
     refused = run_command("{command} -r 2")
     expect refused.exit_code == 1 and refused.stdout == ""
     expect refused.stderr.ends_with("is a guess; {warning}")
+  })
+}
+
+test "whatever else it says, the command gives the design, cost and exit code that it worked out" (
+  sample: Job,
+  share: Percent,
+) with scenarios {
+  column = Column(sample.separation())
+  separation = column.separation
+  ratios = [25.0, 50.0].map(scale => Reflux.ratio(column.minimum.ratio * F64(share) / scale))
+  rates = Rates {
+    tray_price: 5000.0,
+    heating_price: 10.0,
+    cooling_price: 0.5,
+    latent_heat: 35.0,
+    hours: 8000.0,
+  }
+
+  best = comparison.cheapest(comparison.compare(column, ratios, rates))
+
+  rows = separation.curve.segments.map(segment => "{segment.end.liquid},{segment.end.vapor}\n")
+  options = separation.feeds.map(feed => "-f {feed}") + ratios.map(ratio => "-r {ratio}")
+  purities = "-d {separation.distillate.fraction} -b {separation.bottoms.fraction}"
+  with_tool(() => {
+    write_file("curve.csv", "x,y\n{rows.join("")}")
+    outcome = run_command("curve.csv {options.join(" ")} {purities}")
+    expect outcome.exit_code == if best is none { 1 } else { 0 }
+    if best is some(priced) {
+      expect outcome.stdout.contains(" {priced.cost.total().with_commas()}  cheapest\n")
+      expect outcome.stdout.contains(", {priced.design.trays.size.with_noun("ideal tray")} between")
+    }
   })
 }
 

@@ -249,3 +249,57 @@ test "whatever gives the minimum warns of each purity outside the measurements" 
   expect output.contains("no mixture above") == liquids.all(liquid => liquid < high)
   expect output.contains("no mixture below") == liquids.all(liquid => liquid > low)
 }
+
+// A measured mixture in whole percents, so that ties are exact.
+data Measured { liquid: Int, lift: Int }
+
+// Where the line from `inner` through `outer` meets the diagonal, if it gets there by the purity.
+fn meeting(inner: Measured, outer: Measured, purity: Int) -> F64? {
+  if not (0 < outer.lift < inner.lift) { return none }
+  (run, drop) = (outer.liquid - inner.liquid, inner.lift - outer.lift)
+  if outer.lift * run.abs() > drop * (purity - outer.liquid) * run.sign() { return none }
+  F64(outer.liquid * drop + outer.lift * run) / F64(100 * drop)
+}
+
+// Takes one end's warnings off the front of the list. The mixtures are in order toward that end.
+fn check_end(edit left: List<Text>, mixtures: [Measured], product: Str, purity: Int) {
+  (side, outward) = if product == "distillate" { ("above", 1) } else { ("below", -1) }
+  outer = mixtures[mixtures.size - 1]
+  if (purity - outer.liquid) * outward > 0 { expect left.remove(0).contains("no mixture {side}") }
+
+  exact = meeting(mixtures.get(mixtures.size - 2) else return, outer, purity) else return
+  expect not left.is_empty()
+  warning = left.remove(0)
+  expect warning.ends_with(", so the {product} purity may be out of reach")
+  shown = figures(warning, "the measurements head for an azeotrope near x =")[0]
+  expect shown.is_near(exact, 5.1e-5)
+  expect (F64(purity) / 100.0 - shown).sign() == (F64(purity) / 100.0 - exact).sign()
+}
+
+test "a purity gets a second warning just when the measurements meet the diagonal by then" (
+  first: (Percent, Percent),
+  more: List<(Percent, Percent)>,
+) {
+  points = rough_points(first, more)
+  curve = Curve.fit(points)
+  mixtures = points.map(point => Measured {
+    liquid: percent(point.liquid),
+    lift: percent(point.vapor) - percent(point.liquid),
+  })
+
+  for start in 1..99 {
+    for (low, high) in [(start, start + 1), (start, 99), (1, start + 1)] {
+      feed = Feed { flow: 1.0, fraction: F64(low + high) / 200.0 }
+      separation = Separation(curve, [feed], F64(high) / 100.0, F64(low) / 100.0) catch _ {
+        continue
+      }
+
+      var left = warnings(separation)
+      check_end(edit left, mixtures, "distillate", high)
+      check_end(edit left, mixtures.reversed(), "bottoms", low)
+      expect left.is_empty()
+    }
+  }
+}
+
+fn percent(fraction: F64) -> Int { whole_number((100.0 * fraction).to_fixed(0)) }
