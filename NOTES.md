@@ -28,6 +28,7 @@
 5. The fitted curve goes through my measurements, never falls, and has no bump or azeotrope that
    they don't show.
 6. The reflux that's called cheapest costs no more a year than any other that was compared.
+7. A warning or a hint never changes a design, a cost or the exit code.
 
 ## Other rules
 - Stepping starts at the reboiler, so the bottoms are exactly as asked, and the spare part of a tray
@@ -37,6 +38,9 @@
   at it.
 - A job is refused if the fitted vapor, at a purity or a pinch, is within rounding of its liquid
   (2e-15 of it). That can happen at high purity on a curve that hugs the diagonal.
+- The warning that a purity may be out of reach comes straight after that end's warning that the curve
+  is a guess, also when no reflux has a design. It takes two measured mixtures. A line that meets the
+  diagonal within 1e-12 of the purity is at it, and one within 1e-12 of a pure liquid gets no warning.
 - A reflux that needs over 100,000 trays gets no design.
 - Each feed has to lie strictly between the two purities, and neither purity may be 0 or 1. If both
   purities are past an azeotrope from a feed, it's the feed that the refusal names.

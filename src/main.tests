@@ -156,7 +156,9 @@ test "a minimum that rests on a guess says so, even with no design" with scenari
     expect run_command("short.csv -f 100,0.3 -d 0.95 -b 0.02 -r 2") == refusal(
       1,
       "no design at reflux 2.0000 (at or below the minimum); the minimum reflux is 10.2904; "
-        + "no mixture above x = 0.7472 was measured, so the curve there is a guess",
+        + "no mixture above x = 0.7472 was measured, so the curve there is a guess; "
+        + "the measurements head for an azeotrope near x = 0.8344, "
+        + "so the distillate purity may be out of reach",
     )
   })
 }
@@ -192,6 +194,13 @@ test "ethanol past its unmeasured azeotrope is warned of, with a design or witho
     refused = run_command("{command} -r 2")
     expect refused.exit_code == 1 and refused.stdout == ""
     expect refused.stderr.ends_with("is a guess; {warning}")
+  })
+}
+
+test "the azeotrope that's warned of is printed on its own side of the purity" with scenarios {
+  with_tool(() => {
+    write_file("top.csv", "x,y\n0.4,0.62\n0.6,0.7\n")  // These head for 0.766667.
+    expect run_command("top.csv -f 100,0.5 -d 0.76668 -b 0.4").stdout.contains("near x = 0.76667,")
   })
 }
 

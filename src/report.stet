@@ -9,7 +9,7 @@ import ./numbers {
   amount_text, amount_text_within, fraction_text, fraction_text_apart, given_amount_text,
   given_fraction_text, given_places, ratio_text, round_ratio_down,
 }
-import ./separation { Separation, Stream }
+import ./separation { Product, Separation, Stream }
 
 pub fn text(column: Column, rates: Rates, choices: [Choice], best: Priced) -> Text {
   [
@@ -51,15 +51,27 @@ fn warnings(separation: Separation) -> List<Text> {
   segments = separation.curve.segments
   (leanest, richest) = (segments[0].end.liquid, segments[segments.size - 1].start.liquid)
   var found = List<Text>()
-  if separation.distillate.fraction > richest { found.push(unmeasured_text("above", richest)) }
+  if separation.distillate.fraction > richest {
+    found.push(unmeasured_text("above", richest))
+    if out_of_reach_text(separation, :distillate) is some(warning) { found.push(warning) }
+  }
 
-  if separation.bottoms.fraction < leanest { found.push(unmeasured_text("below", leanest)) }
+  if separation.bottoms.fraction < leanest {
+    found.push(unmeasured_text("below", leanest))
+    if out_of_reach_text(separation, :bottoms) is some(warning) { found.push(warning) }
+  }
 
   found
 }
 
 fn unmeasured_text(side: Str, last: F64) -> Text {
   "no mixture {side} x = {given_fraction_text(last)} was measured, so the curve there is a guess"
+}
+
+fn out_of_reach_text(separation: Separation, product: Product) -> Text? {
+  place = azeotrope_text(separation, try separation.suspected_azeotrope(product))
+  "the measurements head for an azeotrope near x = {place}, "
+    + "so the {product.name} purity may be out of reach"
 }
 
 // This rounds down, so that the figure that's printed is itself refused.

@@ -137,6 +137,35 @@ pub fn Separation.new(
   }
 }
 
+// Where the two outermost mixtures at this product's end head for an azeotrope, if that's at or
+// before its purity. It's only a guess, so no job is refused for it.
+pub fn Separation.suspected_azeotrope(self, product: Product) -> F64? {
+  segments = @curve.segments
+  if segments.size < 3 { return none }  // There's only one mixture.
+
+  (lean, rich) = (segments[1], segments[segments.size - 2])
+  match product {
+    :distillate => {
+      meeting = try meets_diagonal(inner: rich.start, outer: rich.end)
+      if meeting <= @distillate.fraction + azeotrope_margin { meeting } else { none }
+    }
+    :bottoms => {
+      meeting = try meets_diagonal(inner: lean.end, outer: lean.start)
+      if meeting >= @bottoms.fraction - azeotrope_margin { meeting } else { none }
+    }
+  }
+}
+
+// The mixture where the line from `inner` on past `outer` comes down to the diagonal.
+fn meets_diagonal(inner: Point, outer: Point) -> F64? {
+  (inner_lift, outer_lift) = (inner.vapor - inner.liquid, outer.vapor - outer.liquid)
+  if not (0.0 < outer_lift < inner_lift) { return none }
+  meeting = outer.liquid + (outer.liquid - inner.liquid) * outer_lift / (inner_lift - outer_lift)
+
+  // A dilute mixture's line often runs straight to the pure liquid, give or take rounding.
+  if azeotrope_margin < meeting < 1.0 - azeotrope_margin { meeting } else { none }
+}
+
 fn mixed_fraction(feeds: [Feed]) -> F64 {
   feeds.sum(feed => feed.flow * feed.fraction) / feeds.sum(feed => feed.flow)
 }

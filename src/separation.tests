@@ -61,6 +61,15 @@ test "with several feeds, the larger flow decides which azeotrope is named" {
   ) and named == 0.7
 }
 
+test "measurements that head straight for a pure liquid suggest no azeotrope" (
+  outer: Percent,
+  inner: Percent,
+) {
+  (near, far) = (F64(outer) / 1000.0, F64(outer + inner) / 1000.0)
+  curve = curve_of([(near, 3.0 * near), (far, 3.0 * far)])
+  expect split(curve, 1e-20, 0.5, 0.9).suspected_azeotrope(:bottoms) is none
+}
+
 // The composition that a refusal's message gives.
 fn named_azeotrope(refused: Impossible?) -> F64 {
   message = "{refused else panic("it's refused")}"
