@@ -8,6 +8,7 @@ const two_feeds_report: Str = embed "../test/two-feeds.out"
 const out_of_reach_top_report: Str = embed "../test/out-of-reach-top.out"
 const out_of_reach_bottom_report: Str = embed "../test/out-of-reach-bottom.out"
 const within_reach_report: Str = embed "../test/within-reach.out"
+const blank_rows_report: Str = embed "../test/blank-rows.out"
 const high_boiling = "x,y\n0.2,0.15\n0.35,0.35\n0.6,0.7\n"
 const job = "--feed 100,0.3 --distillate 0.8 --bottoms 0.02"
 
@@ -408,6 +409,19 @@ test "no other column changes the report, whatever it holds" (columns: List<Othe
     write_file("wide.csv", concat([csv_line("x", "y", names), csv_line("0.4", "0.7", cells)]))
     plain = run_command("plain.csv {job} -r 3")
     expect plain.exit_code == 0 and run_command("wide.csv {job} -r 3") == plain
+  })
+}
+
+test "a spreadsheet's blank rows are skipped, but count as lines" with scenarios {
+  with_tool(() => {
+    options = "-f 100,0.5 -d 0.8 -b 0.2"
+    write_file("blanks.csv", ",,\nx,y,T\n0.2,0.4,90\n , \n0.5,0.7,80\n0.8,0.9,70\n,,\n,,at 1 bar\n")
+    expect run_command("blanks.csv {options} -r 1 -r 2")
+      == CommandResult { stdout: blank_rows_report }
+
+    write_file("half.csv", "x,y,T\n0.2,0.4,90\n,,\n0.5,,80\n0.8,0.9,70\n")
+    expect run_command("half.csv {options}")
+      == refusal(2, "half.csv: line 4: y must be a mole fraction from 0 to 1")
   })
 }
 
