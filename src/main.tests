@@ -425,6 +425,59 @@ test "a spreadsheet's blank rows are skipped, but count as lines" with scenarios
   })
 }
 
+table Blank      | cell: Str {
+  empty          | ""
+  spaces         | "  "
+  tab            | "\t"
+  no_break_space | "\u{a0}"
+  quoted         | `" "`
+}
+
+// A row for a file whose columns are T, x and y. A note has text only under T.
+type BlankRow = cells(List<Blank>) | note(x: Blank, y: Blank)
+
+// Puts each blank row above the line with its index, or at the end. A note stays below the header.
+fn with_blank_rows(lines: [Str], blanks: [(LineIndex, BlankRow)]) -> List<Text> {
+  var all_lines = List<Text>()
+  for at in 0..=lines.size {
+    for (index, row) in blanks {
+      if index != at { continue }
+      match row {
+        :cells(cells) => all_lines.push(cells.map(blank => blank.cell).join(","))
+        :note(x, y) => if at > 0 { all_lines.push("at 1 bar,{x.cell},{y.cell}") }
+      }
+    }
+
+    if at < lines.size { all_lines.push(lines[at]) }
+  }
+
+  all_lines
+}
+
+type LineIndex = Int where 0 <= it <= 3
+
+test "blank rows change no report, and only move a bad row's line number" (
+  blanks: List<(LineIndex, BlankRow)>,
+) with scenarios {
+  good: [Str] = ["T,x,y", "83,0.2,0.5", "79,0.6,0.8"]
+  with_tool(() => {
+    write_file("plain.csv", good.join("\n"))
+    write_file("gaps.csv", with_blank_rows(good, blanks).join(each("\n", "\r\n")))
+    plain = run_command("plain.csv {job} -r 3")
+    expect plain.exit_code == 0 and run_command("gaps.csv {job} -r 3") == plain
+
+    for bad in ["79,0.6,", ", ,0.8", "note,", "note,,,", ",,,note", `,,"`, `, "",`] {
+      lines = with_blank_rows([good[0], good[1], bad], blanks)
+      number = 1 + (lines.find_where(line => line == bad) else panic("it's kept"))
+      write_file("bad.csv", lines[..number].join("\n"))
+      outcome = run_command("bad.csv {job}")
+      expect outcome.exit_code == 2 and outcome.stdout == ""
+      expect outcome.stderr.contains("line {number}:")
+        or outcome.stderr.ends_with("line {number}\n")
+    }
+  })
+}
+
 test "measurements that can't be fitted are named" with scenarios {
   with_tool(() => {
     for (text, message) in [
