@@ -29,6 +29,7 @@
    they don't show.
 6. The reflux that's called cheapest costs no more a year than any other that was compared.
 7. A warning or a hint never changes a design, a cost or the exit code.
+8. Blank rows never change the report.
 
 ## Other rules
 - Stepping starts at the reboiler, so the bottoms are exactly as asked, and the spare part of a tray
@@ -49,7 +50,11 @@
 - The curve's rows may be in any order, and a repeated row counts once. A curve whose y falls as x
   rises, or that gives one x two y's, is refused and not smoothed.
 - The names x and y may be in either case, and each has to head just one column. The other columns may
-  share a name and needn't be UTF-8, but every row needs a cell for each. A UTF-16 file is refused.
+  share a name and needn't be UTF-8, but a row that isn't blank needs a cell for each. A UTF-16 file
+  is refused.
+- A row whose cells are all blank is skipped, whatever its width, even above the header. So is a row
+  of the right width whose x and y are both blank. Tabs and no-break spaces are blank too. Skipped rows
+  count in line numbers. A row with only one of x and y, or a stray quote, is refused.
 - The minimum reflux is printed rounded down, so that the printed figure gets no design either.
 - A reflux is printed with every digit that its column was designed for. A ratio is used as given. A
   multiple of the minimum is first rounded to four places, or to more if that would change it by over

@@ -27,16 +27,18 @@ pub fn parse(file: [u8]) -> Curve {
   // `csv.named_reader` would refuse.
   text = file.utf8_lossy()
   var rows = csv.reader(text, ',')
-  if not rows.next() { fail BadFile.missing_column }
+  if not next_filled(edit rows) { fail BadFile.missing_column }
   names = rows.row.map(name => name.trim().lower_ascii())
   (x, y) = (find_column(names, "x"), find_column(names, "y"))
 
   var points = List<Point>()
-  while rows.next() {
+  while next_filled(edit rows) {
     // A stray comma, such as a decimal one, would move the cells after it.
     if rows.row.size != names.size {
       fail csv.ParseError { line: rows.line, kind: :wrong_cell_count }
     }
+
+    if rows.row[x].is_blank() and rows.row[y].is_blank() { continue }
 
     liquid = fraction_in(rows.row[x]) else fail BadFile.bad_cell(rows.line, "x")
     vapor = fraction_in(rows.row[y]) else fail BadFile.bad_cell(rows.line, "y")
@@ -44,6 +46,15 @@ pub fn parse(file: [u8]) -> Curve {
   }
 
   Curve.fit(points)
+}
+
+// Moves to the next row that has something in it. A spreadsheet saves a blank row as its commas.
+fn next_filled(edit rows: csv.Reader) -> Bool {
+  while rows.next() {
+    if not rows.row.all(cell => cell.is_blank()) { return true }
+  }
+
+  false
 }
 
 fn find_column(names: [Text], wanted: Str) -> Int {
@@ -64,6 +75,7 @@ test "a bad cell is named by its line and column" {
 
 expect parse("0.1,0.3\n0.4,0.7\n") fails BadFile.missing_column
 expect parse("") fails _
+expect parse(",,\n , \n") fails BadFile.missing_column
 expect parse("x,y\n0.4\n") fails csv.ParseError { line: 2, .. }
 expect parse("x,y\n0,4,0,7\n") fails csv.ParseError { line: 2, kind: :wrong_cell_count }
 expect parse("x,y,X\n0.4,0.7,0.67\n") fails BadFile.repeated_column("x")

@@ -469,11 +469,13 @@ test "blank rows change no report, and only move a bad row's line number" (
     for bad in ["79,0.6,", ", ,0.8", "note,", "note,,,", ",,,note", `,,"`, `, "",`] {
       lines = with_blank_rows([good[0], good[1], bad], blanks)
       number = 1 + (lines.find_where(line => line == bad) else panic("it's kept"))
+      write_file("bad.csv", "{good[0]}\n{good[1]}\n{bad}")
+      message = run_command("bad.csv {job}").stderr
+      expect message.contains("line 3")
+
       write_file("bad.csv", lines[..number].join("\n"))
-      outcome = run_command("bad.csv {job}")
-      expect outcome.exit_code == 2 and outcome.stdout == ""
-      expect outcome.stderr.contains("line {number}:")
-        or outcome.stderr.ends_with("line {number}\n")
+      expect run_command("bad.csv {job}")
+        == CommandResult { exit_code: 2, stderr: message.replace("line 3", "line {number}") }
     }
   })
 }
