@@ -246,6 +246,23 @@ test "a purity beyond the azeotrope is refused with its composition" with scenar
   })
 }
 
+test "an azeotrope that parts a feed from the purities is named" with scenarios {
+  with_tool(() => {
+    write_file("curve.csv", "x,y\n0.2,0.5\n0.5,0.7\n0.8,0.8\n0.9,0.87\n")
+    for (command, number, azeotrope) in [
+      ("ethanol.csv -f 100,0.95 -d 0.8 -b 0.02", 1, "0.8943"),
+      ("ethanol.csv -f 100,0.3 -d 0.97 -b 0.92", 1, "0.8943"),
+      ("curve.csv -f 50,0.01 -f 100,0.95 -d 0.7 -b 0.05", 2, "0.8000"),
+    ] {
+      expect run_command(command) == refusal(
+        1,
+        "feed {number} has to be richer than the bottoms and leaner than the distillate, "
+          + "and the azeotrope at {azeotrope} is in the way",
+      )
+    }
+  })
+}
+
 test "an azeotrope is never printed on the wrong side of the purity" with scenarios {
   with_tool(() => {
     write_file("above.csv", "x,y\n0.2,0.5\n0.6,0.7\n0.89434,0.89434\n")
