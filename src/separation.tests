@@ -93,6 +93,62 @@ test "a purity that's refused is past the azeotrope as it's printed" (
   expect bottom.is_near(low, 5.1e-5) and bottom >= low - past
 }
 
+type Twentieths = Int where 0 <= it <= 20
+
+// Walks from the feed toward the purities, and returns the first azeotrope that it passes.
+fn first_passed(azeotropes: [Twentieths], feed: Int, bottoms: Int, distillate: Int) -> Int? {
+  for place in feed + 1..bottoms {
+    if azeotropes.has(place) { return place }
+  }
+
+  for place in reverse distillate + 1..feed {
+    if azeotropes.has(place) { return place }
+  }
+
+  none
+}
+
+test "feeds are refused with the first azeotrope that parts one from the purities" (
+  places: List<Twentieths>,
+  first_feed: Twentieths,
+  more_feeds: List<Twentieths>,
+) {
+  (bottoms, distillate) = (8, 12)
+  azeotropes = places.filter(place => 0 < place < bottoms or distillate < place < 20)
+  curve = curve_of(azeotropes.map(place => (F64(place) / 20.0, F64(place) / 20.0)) + [(0.5, 0.55)])
+  feeds = [first_feed] + more_feeds
+  parted = feeds.find_where(feed => first_passed(azeotropes, feed, bottoms, distillate) is not none)
+  at = parted else feeds.find_where(feed => feed <= bottoms or feed >= distillate) else return
+
+  var message = "feed {at + 1} has to be richer than the bottoms and leaner than the distillate"
+  if first_passed(azeotropes, feeds[at], bottoms, distillate) is some(place) {
+    message.add(", and the azeotrope at {(F64(place) / 20.0).to_fixed(4)} is in the way")
+  }
+
+  given = feeds.map(feed => Feed { flow: 1.0, fraction: F64(feed) / 20.0 })
+  expect Separation(curve, given, 0.6, 0.4) fails refused and "{refused}" == message
+}
+
+test "an azeotrope that's in a feed's way is printed between it and the purities" (
+  job: Job,
+  excess: Percent,
+  decades: Decades,
+) {
+  end = End { barrier: :crossing }
+  curve = HardJob { job, top: end, bottom: end }.separation().curve
+  [low, high] = curve.azeotropes else panic("there's one at each end")
+  hair = F64(excess) / 10.0.powi(4 + decades)
+  (outside, inside) = each((hair, 0.02), (0.02, hair))
+
+  for (azeotrope, feed) in [(low, low - outside), (high, high + outside)] {
+    message = "{refusal(curve, low + inside, feed, high - inside) else panic("it's refused")}"
+    expect message.ends_with(" is in the way")
+    shown = message.words().filter_map(word => word.to_float())[1]
+    expect shown.is_near(azeotrope, 5.1e-5)
+    expect feed < shown < low + inside or high - inside < shown < feed
+  }
+}
+
 expect split(ideal_curve(2.5), 0.1, 0.5, 1.0) fails :pure(:distillate)
 expect split(ideal_curve(2.5), 0.0, 0.5, 0.9) fails :pure(:bottoms)
 expect split(ideal_curve(2.5), 0.1, 0.9, 0.9) fails :feed_not_between(1)
