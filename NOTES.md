@@ -30,23 +30,27 @@
 6. The reflux that's called cheapest costs no more a year than any other that was compared.
 7. A warning or a hint never changes a design, a cost or the exit code.
 8. Blank rows never change the report.
+9. When my feeds are refused and an azeotrope parts one from the purities, I'm told its composition.
 
 ## Other rules
 - Stepping starts at the reboiler, so the bottoms are exactly as asked, and the spare part of a tray
   shows as a top vapor that's a little richer than asked.
 - Reflux that's within a billionth of the minimum (times one plus the minimum) counts as the
-  minimum, a minimum of up to 1e-10 counts as 0, and a purity within 1e-12 of an azeotrope counts as
-  at it.
+  minimum, a minimum of up to 1e-10 counts as 0, and a purity or a feed within 1e-12 of an azeotrope
+  counts as at it.
 - A job is refused if the fitted vapor, at a purity or a pinch, is within rounding of its liquid
   (2e-15 of it). That can happen at high purity on a curve that hugs the diagonal.
 - The warning that a purity may be out of reach comes straight after that end's warning that the curve
   is a guess, also when no reflux has a design. It takes two measured mixtures. A line that meets the
   diagonal within 1e-12 of the purity is at it, and one within 1e-12 of a pure liquid gets no warning.
 - A reflux that needs over 100,000 trays gets no design.
-- Each feed has to lie strictly between the two purities, and neither purity may be 0 or 1. If both
-  purities are past an azeotrope from a feed, it's the feed that the refusal names.
+- Each feed has to lie strictly between the two purities, and neither purity may be 0 or 1. The
+  purities are checked before the feeds.
+- If an azeotrope lies strictly between a feed and the purities, the feed's refusal names it, or of
+  several, the one nearest that feed. Of several feeds at fault, the first that has such an azeotrope
+  is named, or else the first.
 - A feed's flow is from 1e-9 to 1e12, and its q from -10 to 10.
-- If several azeotropes are in the way, the one that's nearest the mixed feeds is named.
+- If several azeotropes lie between the purities, the one that's nearest the mixed feeds is named.
 - The curve's rows may be in any order, and a repeated row counts once. A curve whose y falls as x
   rises, or that gives one x two y's, is refused and not smoothed.
 - The names x and y may be in either case, and each has to head just one column. The other columns may
@@ -65,6 +69,7 @@
 - A product's flow has enough places that rounding it moves neither purity by over a tenth of its last
   place, and takes no more than 1% of the vapor that any design has over the minimum.
 - An azeotrope is printed to the nearest figure, with enough places to show which side of it a purity
-  is on. So a purity a hair short of one run's figure may be refused too, with a longer one.
+  is on, and a feed that's refused for it. So a purity a hair short of one run's figure may be refused
+  too, with a longer one.
 - With no `--reflux`, a minimum below 0.01 gets ratios from 0.02 to 2 in place of its multiples.
 - Each part of a cost is rounded to a whole unit. Of two equal totals, the lower reflux is cheapest.

@@ -3,7 +3,7 @@ import ./curve { Curve, Fraction, Point, lists_what_is_shown, shows_azeotrope }
 import ./feed { Feed }
 import ./numbers { fraction_text_apart, given_fraction_text }
 
-// A purity this close to an azeotrope is at it. Only rounding could tell them apart.
+// A purity or a feed this close to an azeotrope is at it. Only rounding could tell them apart.
 const azeotrope_margin = 1e-12
 
 pub data Stream { flow: F64, fraction: Fraction }
@@ -28,6 +28,7 @@ pub type Impossible =
   | beyond_azeotrope(Product, purity: F64, azeotrope: F64)
   | pure(Product)
   | feed_not_between(number: Int)
+  | feed_cut_off(number: Int, azeotrope: F64, clearance: F64)  // from the feed or a purity
   | not_volatile(liquid: F64)
   | beyond_precision
 
@@ -40,14 +41,21 @@ pub Impossible is Shown {
           + "where vapor and liquid have the same makeup"
       }
       :pure(product) => "no number of trays makes the {product.name} perfectly pure"
-      :feed_not_between(number) =>
-        "feed {number} has to be richer than the bottoms and leaner than the distillate"
+      :feed_not_between(number) => not_between_text(number)
+      :feed_cut_off(number, azeotrope, clearance) => {
+        place = fraction_text_apart(azeotrope, clearance)
+        "{not_between_text(number)}, and the azeotrope at {place} is in the way"
+      }
       :not_volatile(liquid) =>
         "the vapor is no richer than the liquid at {given_fraction_text(liquid)}; give the curve, "
           + "feeds and purities as fractions of the liquid that's more volatile there"
       :beyond_precision => "the compositions are too close together to calculate with"
     }
   }
+}
+
+fn not_between_text(number: Int) -> Text {
+  "feed {number} has to be richer than the bottoms and leaner than the distillate"
 }
 
 pub fn Separation.new(
@@ -86,6 +94,28 @@ pub fn Separation.new(
     }
   }
 
+  // A feed is never blamed alone while an azeotrope parts any of them from the purities.
+  claim if fails Impossible.feed_not_between(_) {
+    every feed in old feeds {
+      not (old curve).azeotropes.any(it => parts(it, feed.fraction, bottoms, distillate))
+    }
+  }
+
+  // The refusal names the first such feed, and the nearest azeotrope that parts it.
+  claim if fails Impossible.feed_cut_off(number, named, _) {
+    1 <= number <= (old feeds).size
+      and (old curve).azeotropes.has(named)
+      and parts(named, (old feeds)[number - 1].fraction, bottoms, distillate)
+      and (every other in (old curve).azeotropes {
+        feed = (old feeds)[number - 1].fraction
+        not (parts(other, feed, bottoms, distillate)
+          and (other - feed).abs() < (named - feed).abs())
+      })
+      and (every earlier in (old feeds)[..number - 1] {
+        not (old curve).azeotropes.any(it => parts(it, earlier.fraction, bottoms, distillate))
+      })
+  }
+
   // A job with nothing wrong is accepted.
   claim if 0.0 < bottoms
       and distillate < 1.0
@@ -117,6 +147,14 @@ pub fn Separation.new(
   if distillate == 1.0 { fail Impossible.pure(:distillate) }
   if bottoms == 0.0 { fail Impossible.pure(:bottoms) }
   if feeds.find_where(feed => not (bottoms < feed.fraction < distillate)) is some(at) {
+    for index, feed in feeds {
+      azeotrope =
+        parting_azeotrope(feed.fraction, curve.azeotropes, bottoms, distillate) else continue
+      to_purities = max(bottoms - azeotrope, azeotrope - distillate)
+      clearance = min(to_purities, (azeotrope - feed.fraction).abs())
+      fail Impossible.feed_cut_off(index + 1, azeotrope, clearance)
+    }
+
     fail Impossible.feed_not_between(at + 1)
   }
 
@@ -190,5 +228,37 @@ fn azeotrope_in_the_way(
 
   azeotropes
     .filter(azeotrope => bottoms - azeotrope_margin <= azeotrope <= distillate + azeotrope_margin)
+    .min_by(azeotrope => (azeotrope - feed).abs())
+}
+
+// Whether the azeotrope lies between the feed and the purities, and the feed isn't at it.
+spec fn parts(azeotrope: F64, feed: F64, bottoms: F64, distillate: F64) -> Bool {
+  feed + 1e-12 < azeotrope < bottoms or distillate < azeotrope < feed - 1e-12
+}
+
+// The first azeotrope that's passed on the way from a feed to the purities.
+fn parting_azeotrope(
+  feed: F64,
+  azeotropes: [F64],
+  bottoms: Fraction,
+  distillate: Fraction,
+) -> F64? {
+  claim (result is not none) == azeotropes.any(it => parts(it, feed, bottoms, distillate))
+  claim if result is some(nearest) {
+    azeotropes.has(nearest) and parts(nearest, feed, bottoms, distillate)
+  }
+
+  claim if result is some(nearest) {
+    every other in azeotropes {
+      not (parts(other, feed, bottoms, distillate)
+        and (other - feed).abs() < (nearest - feed).abs())
+    }
+  }
+
+  azeotropes
+    .filter(azeotrope => {
+      feed + azeotrope_margin < azeotrope < bottoms
+        or distillate < azeotrope < feed - azeotrope_margin
+    })
     .min_by(azeotrope => (azeotrope - feed).abs())
 }

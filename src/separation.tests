@@ -93,6 +93,13 @@ test "a purity that's refused is past the azeotrope as it's printed" (
   expect bottom.is_near(low, 5.1e-5) and bottom >= low - past
 }
 
+test "a feed that's at an azeotrope isn't parted by it, however it was rounded" {
+  curve = curve_of([(0.2, 0.3), (0.4, 0.45), (0.6, 0.55), (0.8, 0.7)])  // It's symmetric about 0.5.
+  feed = each(0.4999999999999999, 0.5, 0.5000000000000002)
+  expect refusal(curve, 0.1, feed, 0.4) == :feed_not_between(1)
+  expect refusal(curve, 0.6, feed, 0.9) == :feed_not_between(1)
+}
+
 type Twentieths = Int where 0 <= it <= 20
 
 // Walks from the feed toward the purities, and returns the first azeotrope that it passes.
