@@ -9,6 +9,7 @@ const out_of_reach_top_report: Str = embed "../test/out-of-reach-top.out"
 const out_of_reach_bottom_report: Str = embed "../test/out-of-reach-bottom.out"
 const within_reach_report: Str = embed "../test/within-reach.out"
 const blank_rows_report: Str = embed "../test/blank-rows.out"
+const highest_cheapest_report: Str = embed "../test/highest-cheapest.out"
 const high_boiling = "x,y\n0.2,0.15\n0.35,0.35\n0.6,0.7\n"
 const job = "--feed 100,0.3 --distillate 0.8 --bottoms 0.02"
 
@@ -62,6 +63,33 @@ test "each price and rate is used" with scenarios {
     row = report.lines().first_where(line => line.ends_with("cheapest")) else panic("one is")
     expect row.words().list()[2..]
       == ["1", "1", "1500.0", "100", "10,800", "7,200", "18,100", "cheapest"]
+  })
+}
+
+const hint = "The cheapest is the highest reflux priced, so a higher one may cost less."
+
+test "when the highest reflux is the cheapest, a higher one is suggested" with scenarios {
+  with_tool(() => {
+    write_file("curve.csv", "x,y,T\n0.2,0.4,90\n0.5,0.7,80\n0.8,0.9,70\n")
+    expect run_command("curve.csv -f 1,0.5 -d 0.8 -b 0.2 -r 0.4 -r 0.6 -r 1")
+      == CommandResult { stdout: highest_cheapest_report }
+
+    small_plant = "ethanol.csv -f 1,0.3 -d 0.6 -b 0.02"
+    expect run_command(small_plant).stdout.contains("  cheapest\n{hint}\n\nAt reflux")
+
+    // A row that has no design, as when its cost is too large to count, isn't among those priced.
+    expect run_command("{small_plant} -r 1 -r 2 -r 1e30").stdout.contains("to count\n{hint}\n")
+    for options in ["-r 2", "-r 2 -r 2.0", "-r 1x -r 2", "-r 2 -r 1e30"] {
+      outcome = run_command("{small_plant} {options}")
+      expect outcome.exit_code == 0 and not outcome.stdout.contains(hint)
+    }
+  })
+}
+
+test "no higher reflux is suggested for a column of one tray" with scenarios {
+  with_tool(() => {
+    report = run_command("ethanol.csv -f 1,0.3 -d 0.5 -b 0.03 -r 0.1 -r 1").stdout
+    expect report.contains("At reflux 1.0000, 1 ideal tray ") and not report.contains(hint)
   })
 }
 
