@@ -12,6 +12,8 @@ const rates = Rates {
   hours: 8000.0,
 }
 
+const hint = "The cheapest is the highest reflux priced, so a higher one may cost less."
+
 // The report, or the message if no choice has a design.
 fn printed(column: Column, given: [Reflux]) -> Text {
   choices = comparison.compare(column, given, rates)
@@ -23,7 +25,7 @@ fn printed(column: Column, given: [Reflux]) -> Text {
 fn table_rows(report: Str, heading: Str) -> List<List<Text>> {
   lines = report.lines()
   top = lines.find_where(line => line.contains(heading)) else return []
-  count = lines[top..].find_where(line => line.is_empty()) else panic("a blank line ends a table")
+  count = lines[top..].find_where(line => line.is_empty() or line == hint) else panic("it ends")
   lines[top + 1..top + count].map(line => line.words().map(word => "{word}"))
 }
 
@@ -40,6 +42,25 @@ test "each row's reflux, given back as it's printed, gives the same row" (
     rows = table_rows(report, "R/Rmin")
     if rows.is_empty() { continue }
     expect printed(column, rows.map(row => Reflux.ratio(number(row[0])))) == report
+  }
+}
+
+type FewPercents = List<Percent> where 1 <= it.size <= 4
+
+test "more reflux is suggested just when the costs fall to the last design, with trays to save" (
+  job: Job,
+  shares: FewPercents,
+) {
+  column = Column(job.separation())
+  ratios = shares.map(share => Reflux.ratio((column.minimum.ratio + 0.1) * F64(share) / 40.0))
+  report = printed(column, ratios + each([], [Reflux.ratio(1e30)]))
+  rows = table_rows(report, "R/Rmin")
+  designs = rows.filter(row => row[2] != "-")
+  is_due =
+    designs.size >= 2 and designs.last() is some(last) and last.has("cheapest") and last[2] != "1"
+  expect report.count(hint) == if is_due { 1 } else { 0 }
+  if is_due {
+    expect report.contains("\n{hint}\n\nAt reflux") and not report.contains("\n\n{hint}")
   }
 }
 
