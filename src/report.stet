@@ -121,6 +121,18 @@ fn cost_table(column: Column, rates: Rates, choices: [Choice], best: Priced) -> 
     + "{rates.cooling_price} a GJ of cooling,\n"
     + "for {rates.hours} hours with a latent heat of {rates.latent_heat} kJ/mol:\n\n"
     + unicode.format_table(rows, List.filled(rows[0].size, unicode.Align.right))
+    + higher_reflux_hint(choices, best)
+}
+
+// More reflux only pays by saving trays, and every column needs one.
+fn higher_reflux_hint(choices: [Choice], best: Priced) -> Text {
+  ratios =
+    choices.filter_map(choice => if choice.outcome is :priced(_) { choice.ratio } else { none })
+  if ratios.size < 2 or ratios.max() != best.design.reflux or best.design.trays.size == 1 {
+    return ""
+  }
+
+  "The cheapest is the highest reflux priced, so a higher one may cost less.\n"
 }
 
 fn cost_cells(priced: Priced, rates: Rates) -> List<Text> {
