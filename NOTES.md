@@ -1,22 +1,7 @@
 # Notes
 
 ## Open questions about the spec
-- **Are the trays ideal?** The spec gives no tray efficiency, so each tray reaches equilibrium. A
-  real column needs more trays than are printed, and the report says so.
-- **Does the reboiler count as a tray?** Here it doesn't. It's one more equilibrium stage below the
-  trays, and no feed enters it. So even the easiest separation has one tray.
-- **What goes into a yearly cost?** The spec names only trays and heat. Here it's a price for each
-  tray, plus the reboiler's heat and the condenser's cooling. A tray's price doesn't grow with the
-  column's width.
-- **Should a purity past the last measurement be refused?** Here it only gets a warning, and the guess
-  can be wrong either way. Ethanol's curve without its azeotrope gets a 101-tray design for 0.95,
-  which no column can make. An ideal mixture that's measured only up to 0.5 can get 7 trays where it
-  needs 9. Refusing would rule out most high purities, since few curves are measured that far.
-- **Should the command search for the cheapest reflux?** Here it's only the cheapest of those
-  compared, and nothing says when that's the last of them. A small plant can do better above the usual
-  `3x`: for ethanol with `-f 1,0.3 -d 0.6 -b 0.02`, `-r 2` costs 15% less than the one that's picked.
-- **Should a minimum in the millions be printed with fewer digits?** On a curve that hugs the
-  diagonal, just short of where the job is refused, only its first two or three are right.
+None.
 
 ## Rules that must always hold
 1. A column that's built as printed gives the purities that I asked for. The tray count is a whole
