@@ -1,7 +1,9 @@
 # Notes
 
 ## Open questions about the spec
-None.
+- **Should the refusal of a purity of 0 or 1 also name an azeotrope that parts a feed?** On ethanol,
+  `-f 100,0.3 -d 1 -b 0.92` says only that no distillate is perfectly pure. The azeotrope is named once
+  that purity is mended.
 
 ## Rules that must always hold
 1. A column that's built as printed gives the purities that I asked for. The tray count is a whole
