@@ -1,14 +1,12 @@
 # Notes
 
 ## Open questions about the spec
-- **Should the refusal of a purity of 0 or 1 also name an azeotrope that parts a feed?** On ethanol,
-  `-f 100,0.3 -d 1 -b 0.92` says only that no distillate is perfectly pure. The azeotrope is named once
-  that purity is mended.
+None.
 
 ## Rules that must always hold
-1. A column that's built as printed gives the purities that I asked for. The tray count is a whole
-   number, rounded up and never down.
-2. Each feed enters exactly one tray, and no other choice of feed trays would save a tray.
+1. A column that's built as printed, from trays of the printed efficiencies or else ideal ones, gives
+   the purities that I asked for. The tray count is a whole number, rounded up and never down.
+2. Each feed enters exactly one tray, real or ideal, and no other choice of feed trays would save one.
 3. A purity at or beyond an azeotrope is refused, and I'm told the azeotrope's composition.
 4. Reflux at or below the minimum gets no design, and the minimum is the real one, wherever on the
    curve the pinch is.
@@ -18,6 +16,9 @@
 7. A warning or a hint never changes a design, a cost or the exit code.
 8. Blank rows never change the report.
 9. When my feeds are refused and an azeotrope parts one from the purities, I'm told its composition.
+   The exception is a purity of 0 or 1, which is refused first.
+10. At the same reflux, lowering an efficiency never saves a tray. At 1, the trays, feed trays and
+    costs are exactly the ideal ones.
 
 ## Other rules
 - Stepping starts at the reboiler, so the bottoms are exactly as asked, and the spare part of a tray
@@ -30,7 +31,14 @@
 - The warning that a purity may be out of reach comes straight after that end's warning that the curve
   is a guess, also when no reflux has a design. It takes two measured mixtures. A line that meets the
   diagonal within 1e-12 of the purity is at it, and one within 1e-12 of a pure liquid gets no warning.
-- A reflux that needs over 100,000 trays gets no design.
+- A reflux that needs over 100,000 trays gets no design. With `--efficiency`, those are real trays.
+- Of the ways to place the feeds that need equally few trays, the one with the richest top vapor is taken.
+- The minimum reflux, the default reflux choices, the warnings and the refusals of purities and feeds
+  don't depend on the efficiency.
+- With `--efficiency`, even at 1, the report gives the efficiency and speaks of real trays. Without it,
+  the last line says to give the option. Two equal figures are the same as one.
+- Every efficiency is printed with two places, or with as many as either figure needs to be exact.
+- The `Ideal` column has a dash in a row with no design, even if ideal trays would have had one.
 - Each feed has to lie strictly between the two purities, and neither purity may be 0 or 1. The
   purities are checked before the feeds.
 - If an azeotrope lies strictly between a feed and the purities, the feed's refusal names it, or of
