@@ -3,6 +3,7 @@
 // The staircase climbs from the reboiler. That takes as many stages as coming down from the top,
 // but its last, partial step is always a tray, so no feed is ever left for the reboiler.
 import ./curve { Fraction, Point }
+import ./efficiency { Efficiency, ideal, vapor_leaving }
 import ./minimum_reflux { Minimum }
 import ./section { Section }
 import ./separation { Separation }
@@ -17,6 +18,7 @@ pub type Column { pub readonly separation: Separation, pub readonly minimum: Min
 
 pub data Design {
   reflux: F64,
+  efficiency: Efficiency,
   trays: List<Point>,  // What leaves each tray. Tray 1, at the top, comes first.
   reboiler: Point,
   feed_trays: List<Int>,  // For each feed, the number of the tray that it enters.
@@ -33,13 +35,16 @@ spec fn is_on_curve(separation: Separation, stage: Point) -> Bool {
 spec fn is_step(
   separation: Separation,
   reflux: F64,
+  efficiency: Efficiency,
   is_above: [Bool],
   below: Point,
   tray: Point,
 ) -> Bool {
+  equilibrium = separation.curve.vapor_over(tray.liquid)
   is_above.size == separation.feeds.size
     and tray.liquid == Section(separation, is_above).liquid_passing(below.vapor, reflux)
-    and tray.liquid > below.liquid
+    and tray.vapor == vapor_leaving(efficiency.of_tray(is_above), below.vapor, equilibrium)
+    and (tray.liquid > below.liquid or (efficiency != ideal and tray.vapor > below.vapor))
 }
 
 pub type NoDesign = too_little_reflux | too_many_trays(limit: Int) | beyond_precision
@@ -69,7 +74,12 @@ pub fn Column.highest_refused(self) -> F64 {
   @minimum.ratio + reflux_margin * (1.0 + @minimum.ratio)
 }
 
-pub fn Column.design(self, reflux: F64, max_trays: Int = tray_limit) -> Design {
+pub fn Column.design(
+  self,
+  reflux: F64,
+  efficiency: Efficiency = ideal,
+  max_trays: Int = tray_limit,
+) -> Design {
   // Reflux at or below the minimum gets no design, and none beyond the margin is called too little.
   claim if reflux <= @minimum.ratio { fails NoDesign.too_little_reflux }
   claim if reflux > @highest_refused() { never fails NoDesign.too_little_reflux }
@@ -91,13 +101,15 @@ pub fn Column.design(self, reflux: F64, max_trays: Int = tray_limit) -> Design {
     every tray in result.feed_trays { 1 <= tray <= result.trays.size }
   }
 
-  // Each stage is on the curve, and each tray is one step up from the stage below it, along the
-  // operating line for the reflux and the feed trays that are given.
+  // The reboiler and ideal trays are on the curve. Each tray is one step up from the stage below
+  // it, for the reflux, the efficiency and the feed trays that are given.
   claim if succeeds {
-    result.reflux == reflux and is_on_curve(@separation, result.reboiler)
+    result.reflux == reflux
+      and result.efficiency == efficiency
+      and is_on_curve(@separation, result.reboiler)
   }
 
-  claim if succeeds {
+  claim if succeeds and efficiency == ideal {
     every tray in result.trays { is_on_curve(@separation, tray) }
   }
 
@@ -106,6 +118,7 @@ pub fn Column.design(self, reflux: F64, max_trays: Int = tray_limit) -> Design {
       is_step(
         @separation,
         reflux,
+        efficiency,
         result.feed_trays.map(entered => entered <= number),
         result.stage(number + 1),
         result.stage(number),
@@ -124,21 +137,21 @@ pub fn Column.design(self, reflux: F64, max_trays: Int = tray_limit) -> Design {
   loop {
     invariant every level in levels { 1 <= level <= trays.size + 1 }
     invariant every tray in trays { tray.vapor < @separation.distillate.fraction }
-    invariant every tray in trays { is_on_curve(@separation, tray) }
+    invariant efficiency != ideal or every tray in trays { is_on_curve(@separation, tray) }
     invariant levels.size == @separation.feeds.size
     invariant identical(below, trays.last() else reboiler)
     invariant every at, tray in trays {
       is_step(
         @separation,
         reflux,
+        efficiency,
         levels.map(level => level > at),
         trays.get(at - 1) else reboiler,
         tray,
       )
     }
 
-    section = Section(@separation, levels.map(level => level > trays.size))
-    tray = step_up(@separation, section, reflux, below)
+    tray = step_up(@separation, reflux, efficiency, levels.map(level => level > trays.size), below)
     trays.push(tray)
     if tray.vapor >= @separation.distillate.fraction { break }
     if trays.size >= max_trays { fail NoDesign.too_many_trays(max_trays) }
@@ -157,11 +170,12 @@ pub fn Column.design(self, reflux: F64, max_trays: Int = tray_limit) -> Design {
   }
 
   feed_trays = levels.map(level => trays.size + 1 - level)
-  design = Design { reflux, trays: trays.reversed(), reboiler, feed_trays }
+  design = Design { reflux, efficiency, trays: trays.reversed(), reboiler, feed_trays }
   prove every number in 1..=trays.size {
     is_step(
       @separation,
       reflux,
+      efficiency,
       design.feed_trays.map(entered => entered <= number),
       design.stage(number + 1),
       design.stage(number),
@@ -176,12 +190,23 @@ pub fn Column.design(self, reflux: F64, max_trays: Int = tray_limit) -> Design {
   design
 }
 
-// One step of the staircase: across to the operating line, and up to the curve.
-fn step_up(separation: Separation, section: Section, reflux: F64, below: Point) -> Point {
-  liquid =
-    Fraction.of(section.liquid_passing(below.vapor, reflux)) else fail NoDesign.beyond_precision
-  if liquid <= below.liquid { fail NoDesign.beyond_precision }
-  separation.curve.point_at(liquid)
+// One step of the staircase: across to the operating line, and up toward the curve.
+fn step_up(
+  separation: Separation,
+  reflux: F64,
+  efficiency: Efficiency,
+  is_above: [Bool],
+  below: Point,
+) -> Point {
+  passing = Section(separation, is_above).liquid_passing(below.vapor, reflux)
+  liquid = Fraction.of(passing) else fail NoDesign.beyond_precision
+  equilibrium = separation.curve.vapor_over(liquid)
+  vapor = vapor_leaving(efficiency.of_tray(is_above), below.vapor, equilibrium)
+
+  // Vapor that left the tray below short of the curve can gain even from a leaner liquid.
+  gains = liquid > below.liquid or (efficiency != ideal and vapor > below.vapor)
+  if not gains { fail NoDesign.beyond_precision }
+  Point { liquid, vapor }
 }
 
 // For each feed, the vapor composition at which the operating lines on its two sides cross. Above

@@ -1,6 +1,7 @@
 import ./feed { Feed }
 import ./samples {
-  HardJob, Job, Percent, curve_of, ethanol_water, ideal_curve, ideal_vapor, least_lift,
+  HardJob, Hundredths, Job, Percent, curve_of, efficiency_of, ethanol_water, ideal_curve,
+  ideal_vapor, least_lift,
 }
 
 fn ideal_column(feeds: [Feed], distillate: F64, bottoms: F64) -> Column {
@@ -76,6 +77,12 @@ test "stepping stops when there would be no end of trays" {
   expect column.design(1e9) fails :too_many_trays(100_000)
 }
 
+test "the limit counts real trays" {
+  column = Column(Separation(ideal_curve(1.005), [half_and_half], 0.99, 0.01))
+  expect column.design(1e9).trays.size < 2000
+  expect column.design(1e9, efficiency_of(1, 1)) fails :too_many_trays(100_000)
+}
+
 // Starts the column up full of feed, with the design's flows, and runs it until it settles. Returns
 // the distillate and the bottoms. It knows nothing of operating lines.
 fn run_column(separation: Separation, design: Design) -> (F64, F64) {
@@ -141,8 +148,27 @@ fn model_liquid(separation: Separation, reflux: F64, above: Int, vapor: F64) -> 
   if down > 0.0 and up > 0.0 { vapor - carried / down } else { none }
 }
 
+// The model of a tray's vapor, when the feeds in the bits of `above` enter that tray or a higher
+// one.
+fn model_vapor(
+  separation: Separation,
+  efficiency: Efficiency,
+  above: Int,
+  below: F64,
+  liquid: F64,
+) -> F64 {
+  share = match above.count_ones() {
+    0 => efficiency.top
+    count if count == separation.feeds.size => efficiency.bottom
+    else => min(efficiency.top, efficiency.bottom)
+  }
+
+  equilibrium = separation.curve.vapor_over(liquid)
+  if share == 1.0 { equilibrium } else { below + share * (equilibrium - below) }
+}
+
 // The richest vapor that this many trays can give, over every choice of feed trays.
-fn best_vapor(separation: Separation, reflux: F64, tray_count: Int) -> F64 {
+fn best_vapor(separation: Separation, reflux: F64, efficiency: Efficiency, tray_count: Int) -> F64 {
   all_feeds = (1 << separation.feeds.size) - 1
 
   // For each set of feeds that's still to enter, this is the richest vapor so far.
@@ -153,9 +179,10 @@ fn best_vapor(separation: Separation, reflux: F64, tray_count: Int) -> F64 {
     for above, vapor in best {
       liquid = model_liquid(separation, reflux, above, vapor) else continue
       if vapor == 0.0 or liquid < 0.0 { continue }
+      leaving = model_vapor(separation, efficiency, above, vapor, min(liquid, 1.0))
       for left in 0..=all_feeds {
         if (left & above) != left { continue }
-        next[left] = max(next[left], separation.curve.vapor_over(min(liquid, 1.0)))
+        next[left] = max(next[left], leaving)
       }
     }
 
@@ -166,15 +193,15 @@ fn best_vapor(separation: Separation, reflux: F64, tray_count: Int) -> F64 {
 }
 
 // `drift` is how far rounding in the lowest trays may have moved the top vapor.
-fn check_design(separation: Separation, excess: Percent, drift: F64 = 0.0) {
+fn check_design(separation: Separation, excess: Percent, efficiency: Efficiency, drift: F64 = 0.0) {
   column = Column(separation) catch :beyond_precision {
     expect least_lift(separation) < 3e-15
     return
   }
 
   reflux = column.minimum.ratio + (1.0 + column.minimum.ratio) * F64(excess * excess) / 2000.0
-  design = column.design(reflux, max_trays: 500) catch :too_many_trays(_) {
-    expect best_vapor(separation, reflux, 500) < separation.distillate.fraction
+  design = column.design(reflux, efficiency, max_trays: 500) catch :too_many_trays(_) {
+    expect best_vapor(separation, reflux, efficiency, 500) < separation.distillate.fraction
     return
   }
 
@@ -191,7 +218,8 @@ fn check_design(separation: Separation, excess: Percent, drift: F64 = 0.0) {
 
     liquid = model_liquid(separation, reflux, above, stages[at + 1].vapor)
     expect liquid is some(expected) and tray.liquid.is_near(expected, 1e-12 * expected)
-    expect tray.vapor == separation.curve.vapor_over(tray.liquid)
+    expect tray.vapor
+      == model_vapor(separation, efficiency, above, stages[at + 1].vapor, tray.liquid)
   }
 
   expect design.trays[0].vapor >= separation.distillate.fraction
@@ -199,17 +227,25 @@ fn check_design(separation: Separation, excess: Percent, drift: F64 = 0.0) {
   // At high purity, a whole tray gains less than any fixed tolerance.
   sliver = (stages[0].vapor - stages[1].vapor) / 1000.0 + 1e-14
   expect design.trays[0].vapor.is_near(
-    best_vapor(separation, reflux, count),
+    best_vapor(separation, reflux, efficiency, count),
     min(1e-7 + drift, sliver),
   )
   if count > 1 {
-    expect best_vapor(separation, reflux, count - 1)
+    expect best_vapor(separation, reflux, efficiency, count - 1)
       < separation.distillate.fraction + min(1e-9 + drift, sliver)
   }
 }
 
 test "every tray balances, and no other feed trays do better" (job: Job, excess: Percent) {
-  check_design(job.separation(), excess)
+  check_design(job.separation(), excess, ideal)
+}
+
+test "every real tray balances, and no other feed trays do better" (
+  job: Job,
+  excess: Percent,
+  share: Hundredths,
+) {
+  check_design(job.separation(), excess, efficiency_of(share, share))
 }
 
 test "the feed trays are the best near an azeotrope and at high purity" (
@@ -219,7 +255,7 @@ test "the feed trays are the best near an azeotrope and at high purity" (
   // Just above an azeotrope the first steps are tiny, and their last bit grows as the steps do.
   separation = job.separation()
   start = separation.curve.point_at(separation.bottoms.fraction)
-  check_design(separation, excess, 1e-13 * start.liquid / (start.vapor - start.liquid))
+  check_design(separation, excess, ideal, 1e-13 * start.liquid / (start.vapor - start.liquid))
 }
 
 test "a curve that hugs the diagonal really needs more trays than the limit" {
@@ -227,5 +263,5 @@ test "a curve that hugs the diagonal really needs more trays than the limit" {
   column = Column(Separation(curve, [Feed { flow: 1.0, fraction: 0.01392, q: 0.0 }], 0.996, 0.004))
   reflux = 1.0005 * column.minimum.ratio
   expect column.design(reflux) fails :too_many_trays(_)
-  expect best_vapor(column.separation, reflux, tray_limit) < 0.996
+  expect best_vapor(column.separation, reflux, ideal, tray_limit) < 0.996
 }

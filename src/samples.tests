@@ -1,5 +1,6 @@
 // Boiling curves and jobs that several modules' tests use.
 import ./curve { Curve, Point }
+import ./efficiency { Efficiency }
 import ./feed { Feed }
 import ./separation { Separation }
 
@@ -38,6 +39,12 @@ pub fn ethanol_water() -> Curve {
 }
 
 pub type Percent = Int where 1 <= it <= 99
+
+pub type Hundredths = Int where 1 <= it <= 100
+
+pub fn efficiency_of(top: Hundredths, bottom: Hundredths) -> Efficiency {
+  Efficiency { top: F64(top) / 100.0, bottom: F64(bottom) / 100.0 }
+}
 
 // Pairs sorted liquids with sorted vapors. That gives uneven, flat and steep curves, which often
 // touch or cross the diagonal.
