@@ -130,9 +130,10 @@ pub fn Column.design(
 
   entries = entry_vapors(@separation, reflux)
   reboiler = @separation.curve.point_at(@separation.bottoms.fraction)
+  zone = best_zone(@separation, reflux, efficiency, entries, reboiler, max_trays)
 
   // Trays are counted from the bottom here. Each feed starts on the lowest, and moves up with the
-  // staircase until it reaches its entry or the top.
+  // staircase until it enters or reaches the top.
   var trays = List<Point>(), levels = List.filled(@separation.feeds.size, 1), below = reboiler
   loop {
     invariant every level in levels { 1 <= level <= trays.size + 1 }
@@ -158,7 +159,9 @@ pub fn Column.design(
 
     spec before = levels
     for at in 0..levels.size {
-      if levels[at] == trays.size and tray.vapor < entries[at] { levels[at] += 1 }
+      if levels[at] == trays.size and not zone.admits(trays.size, tray.vapor, entries[at]) {
+        levels[at] += 1
+      }
     }
 
     // A feed that moves up was already above every step so far.
@@ -207,6 +210,73 @@ fn step_up(
   gains = liquid > below.liquid or (efficiency != ideal and vapor > below.vapor)
   if not gains { fail NoDesign.beyond_precision }
   Point { liquid, vapor }
+}
+
+// The trays that feeds may enter, counted from the bottom.
+data FeedZone { lowest: Int, highest: Int }
+
+// A feed enters where its operating lines cross, or on the zone's nearest tray to that.
+fn FeedZone.admits(self, level: Int, vapor: F64, entry: F64) -> Bool {
+  level >= @highest or (level >= @lowest and vapor >= entry)
+}
+
+// A column that's been stepped off as far as its `top` tray.
+data Climb { top: Point, zone: FeedZone }
+
+// The zone that reaches the distillate in the fewest trays, and then with the richest vapor.
+//
+// Feeds that enter where the lines cross give each tray its richest liquid. With two efficiencies,
+// it can pay to stretch the better section past there, which moves just the two ends of the zone.
+// A richer vapor from below never gives a leaner one above, so at each height it's enough to keep
+// the richest column whose feeds are yet to enter, are entering, and have all entered.
+fn best_zone(
+  separation: Separation,
+  reflux: F64,
+  efficiency: Efficiency,
+  entries: [F64],
+  reboiler: Point,
+  max_trays: Int,
+) -> FeedZone {
+  anywhere = FeedZone { lowest: 1, highest: max_trays }
+  if efficiency.top == efficiency.bottom { return anywhere }
+
+  (all_above, none_above) = (entries.map(_ => true), entries.map(_ => false))
+  var unfed = step_up(separation, reflux, efficiency, all_above, reboiler)
+  var feeding = Climb { top: unfed, zone: anywhere }
+  var fed = Climb { top: unfed, zone: FeedZone { lowest: 1, highest: 1 } }
+  var level = 1
+  while fed.top.vapor < separation.distillate.fraction {
+    // No column will do. This one shows why, where `fed` may just be stuck at a pinch of its own.
+    if level >= max_trays { return feeding.zone }
+
+    level += 1
+    is_above = entries.map(entry => feeding.top.vapor < entry)
+    unfed = step_or_stay(separation, reflux, efficiency, all_above, unfed)
+    feeding.top = step_or_stay(separation, reflux, efficiency, is_above, feeding.top)
+    fed.top = step_or_stay(separation, reflux, efficiency, none_above, fed.top)
+
+    if unfed.vapor > feeding.top.vapor {
+      feeding = Climb { top: unfed, zone: FeedZone { ..anywhere, lowest: level } }
+    }
+
+    if feeding.top.vapor > fed.top.vapor {
+      fed = Climb { top: feeding.top, zone: FeedZone { ..feeding.zone, highest: level } }
+    }
+  }
+
+  fed.zone
+}
+
+// A section that's stretched too far stops gaining. Its column then waits to be overtaken.
+fn step_or_stay(
+  separation: Separation,
+  reflux: F64,
+  efficiency: Efficiency,
+  is_above: [Bool],
+  below: Point,
+) -> Point {
+  tray = step_up(separation, reflux, efficiency, is_above, below) catch _ { return below }
+  if tray.vapor > below.vapor { tray } else { below }
 }
 
 // For each feed, the vapor composition at which the operating lines on its two sides cross. Above

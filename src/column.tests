@@ -78,9 +78,42 @@ test "stepping stops when there would be no end of trays" {
 }
 
 test "the limit counts real trays" {
-  column = Column(Separation(ideal_curve(1.005), [half_and_half], 0.99, 0.01))
-  expect column.design(1e9).trays.size < 2000
-  expect column.design(1e9, efficiency_of(1, 1)) fails :too_many_trays(100_000)
+  column = Column(Separation(ideal_curve(1.002), [half_and_half], 0.99, 0.01))
+  expect column.design(1e9).trays.size < 5000
+  expect column.design(1e9, efficiency_of(1, each(1, 2))) fails :too_many_trays(100_000)
+}
+
+test "a column that's too tall is called so, even if an early feed would get it stuck" {
+  curve = curve_of([(0.01, 0.03), (0.02, 0.03), (0.03, ideal_vapor(1.5, 0.03))])
+  feed = Feed { flow: 1.0, fraction: 0.040224, q: 0.0 }
+  column = Column(Separation(curve, [feed], 0.996, 0.0004))
+  expect column.design(82.3, efficiency_of(9, 1), max_trays: 500) fails :too_many_trays(500)
+}
+
+test "a real tray's step that's lost in rounding gets no design" {
+  curve = curve_of([(0.051, 0.0742), (0.0595, 0.1105)])
+  column = Column(Separation(curve, [Feed { flow: 1.0, fraction: 0.006 }], 0.6, 5e-9))
+  expect least_lift(column.separation) < 1e-14
+  expect column.design(1e17, efficiency_of(each(1, 2), 1)) fails :beyond_precision
+}
+
+test "a column may have just as many trays as the limit" {
+  column = ideal_column([half_and_half], 0.95, 0.05)
+  efficiency = each(efficiency_of(90, 30), efficiency_of(30, 90))
+  design = column.design(3.0, efficiency)
+  expect column.design(3.0, efficiency, design.trays.size) == design
+  expect column.design(3.0, efficiency, design.trays.size - 1) fails :too_many_trays(_)
+}
+
+// The vapor that leaves each stage of this column, when the stages hold these liquids.
+fn vapors_over(separation: Separation, design: Design, liquids: [F64]) -> List<F64> {
+  var vapors = liquids.map(liquid => F64(separation.curve.vapor_over(liquid)))
+  for at in reverse 0..design.trays.size {
+    share = design.efficiency.of_tray(design.feed_trays.map(entered => entered <= at + 1))
+    vapors[at] = share * vapors[at] + (1.0 - share) * vapors[at + 1]
+  }
+
+  vapors
 }
 
 // Starts the column up full of feed, with the design's flows, and runs it until it settles. Returns
@@ -89,8 +122,9 @@ fn run_column(separation: Separation, design: Design) -> (F64, F64) {
   count = design.trays.size
   returned = design.reflux * separation.distillate.flow
   var liquids = List.filled(count + 1, separation.feeds[0].fraction)
-  for _ in 0..20_000 {
-    vapors = liquids.map(liquid => separation.curve.vapor_over(liquid))
+  loop {
+    before = liquids
+    vapors = vapors_over(separation, design, liquids)
     var down = returned, up = returned + separation.distillate.flow, above = vapors[0]
     for at in 0..count {
       var gain = down * above - up * vapors[at]
@@ -106,9 +140,11 @@ fn run_column(separation: Separation, design: Design) -> (F64, F64) {
     }
 
     liquids[count] += (down * above - up * vapors[count] - (down - up) * liquids[count]) / 5000.0
+    changes = List.filled_by(count + 1, at => (liquids[at] - before[at]).abs())
+    if changes.all(change => change < 1e-8) { break }
   }
 
-  (separation.curve.vapor_over(liquids[0]), liquids[count])
+  (vapors_over(separation, design, liquids)[0], liquids[count])
 }
 
 test "a column that's built and run as designed makes both purities, and one tray less doesn't" {
@@ -117,7 +153,8 @@ test "a column that's built and run as designed makes both purities, and one tra
     Feed { flow: 40.0, fraction: 0.5, q: each(1.0, -0.2) },
   ]
   column = Column(Separation(ethanol_water(), feeds, 0.8, 0.02))
-  design = column.design(1.5 * column.minimum.ratio)
+  efficiency = each(ideal, efficiency_of(90, 50), efficiency_of(60, 90))
+  design = column.design(1.5 * column.minimum.ratio, efficiency)
   (distillate, bottoms) = run_column(column.separation, design)
   expect distillate >= 0.8 and bottoms <= 0.02
 
@@ -192,6 +229,10 @@ fn best_vapor(separation: Separation, reflux: F64, efficiency: Efficiency, tray_
   best[0]
 }
 
+fn reflux_above_minimum(column: Column, excess: Percent) -> F64 {
+  column.minimum.ratio + (1.0 + column.minimum.ratio) * F64(excess * excess) / 2000.0
+}
+
 // `drift` is how far rounding in the lowest trays may have moved the top vapor.
 fn check_design(separation: Separation, excess: Percent, efficiency: Efficiency, drift: F64 = 0.0) {
   column = Column(separation) catch :beyond_precision {
@@ -199,8 +240,12 @@ fn check_design(separation: Separation, excess: Percent, efficiency: Efficiency,
     return
   }
 
-  reflux = column.minimum.ratio + (1.0 + column.minimum.ratio) * F64(excess * excess) / 2000.0
-  design = column.design(reflux, efficiency, max_trays: 500) catch :too_many_trays(_) {
+  reflux = reflux_above_minimum(column, excess)
+  design = column.design(reflux, efficiency, max_trays: 500) catch reason {
+    // A real tray's share of a tiny step can be lost in rounding, where the whole step isn't.
+    step = least_lift(separation) * min(efficiency.top, efficiency.bottom)
+    expect reason == :too_many_trays(500)
+      or (reason == :beyond_precision and efficiency != ideal and step < 1e-13)
     expect best_vapor(separation, reflux, efficiency, 500) < separation.distillate.fraction
     return
   }
@@ -243,19 +288,55 @@ test "every tray balances, and no other feed trays do better" (job: Job, excess:
 test "every real tray balances, and no other feed trays do better" (
   job: Job,
   excess: Percent,
-  share: Hundredths,
+  top: Hundredths,
+  bottom: Hundredths,
 ) {
-  check_design(job.separation(), excess, efficiency_of(share, share))
+  check_design(job.separation(), excess, efficiency_of(top, each(top, bottom)))
 }
 
 test "the feed trays are the best near an azeotrope and at high purity" (
   job: HardJob,
   excess: Percent,
+  top: Hundredths,
+  bottom: Hundredths,
 ) {
   // Just above an azeotrope the first steps are tiny, and their last bit grows as the steps do.
   separation = job.separation()
   start = separation.curve.point_at(separation.bottoms.fraction)
-  check_design(separation, excess, ideal, 1e-13 * start.liquid / (start.vapor - start.liquid))
+  drift = 1e-13 * start.liquid / (start.vapor - start.liquid)
+  check_design(separation, excess, each(ideal, efficiency_of(top, bottom)), drift)
+}
+
+test "the better section is stretched past where the operating lines cross" {
+  column = ideal_column([half_and_half], 0.95, 0.05)
+
+  // The lines cross at the feed's liquid of 0.5, so a feed would enter the tray just under that.
+  early = column.design(3.0, efficiency_of(90, 30))
+  feed_at = early.feed_trays[0] - 1
+  expect early.trays[feed_at - 1].liquid < early.trays[feed_at].liquid < 0.4
+
+  late = column.design(3.0, efficiency_of(30, 90))
+  expect late.trays[late.feed_trays[0]].liquid > 0.5
+}
+
+test "lowering an efficiency never saves a tray" (
+  job: Job,
+  excess: Percent,
+  figures: (Hundredths, Hundredths, Hundredths),
+) {
+  column = Column(job.separation())
+  reflux = reflux_above_minimum(column, excess)
+  (low, high, other) = (min(figures.0, figures.1), max(figures.0, figures.1), figures.2)
+  for (worse, better) in [
+    (efficiency_of(low, other), efficiency_of(high, other)),
+    (efficiency_of(other, low), efficiency_of(other, high)),
+    (efficiency_of(low, low), efficiency_of(high, low)),
+    (efficiency_of(high, low), efficiency_of(high, high)),
+    (efficiency_of(high, other), ideal),
+  ] {
+    design = column.design(reflux, worse, max_trays: 2000) catch :too_many_trays(_) { continue }
+    expect column.design(reflux, better).trays.size <= design.trays.size
+  }
 }
 
 test "a curve that hugs the diagonal really needs more trays than the limit" {
