@@ -3,7 +3,7 @@
 // The staircase climbs from the reboiler. That takes as many stages as coming down from the top,
 // but its last, partial step is always a tray, so no feed is ever left for the reboiler.
 import ./curve { Fraction, Point }
-import ./efficiency { Efficiency, ideal, vapor_leaving }
+import ./efficiency { Efficiency, Share, ideal, vapor_leaving }
 import ./minimum_reflux { Minimum }
 import ./section { Section }
 import ./separation { Separation }
@@ -22,6 +22,10 @@ pub data Design {
   trays: List<Point>,  // What leaves each tray. Tray 1, at the top, comes first.
   reboiler: Point,
   feed_trays: List<Int>,  // For each feed, the number of the tray that it enters.
+}
+
+pub fn Design.efficiency_of(self, number: Int) -> Share {
+  @efficiency.of_tray(@feed_trays.map(entered => entered <= number))
 }
 
 // The reboiler comes after the lowest tray.

@@ -109,7 +109,7 @@ test "a column may have just as many trays as the limit" {
 fn vapors_over(separation: Separation, design: Design, liquids: [F64]) -> List<F64> {
   var vapors = liquids.map(liquid => F64(separation.curve.vapor_over(liquid)))
   for at in reverse 0..design.trays.size {
-    share = design.efficiency.of_tray(design.feed_trays.map(entered => entered <= at + 1))
+    share = design.efficiency_of(at + 1)
     vapors[at] = share * vapors[at] + (1.0 - share) * vapors[at + 1]
   }
 

@@ -1,6 +1,7 @@
 // Designs and prices a column at each choice of reflux.
 import ./column { Column, Design, NoDesign }
 import ./costs { Rates, TooCostly, YearlyCost, rounds_to }
+import ./efficiency { Efficiency, ideal }
 import ./numbers { round_ratio_down, round_ratio_within }
 import ./section { Section }
 
@@ -33,7 +34,12 @@ const usual_multiples = [1.02, 1.05, 1.1, 1.2, 1.3, 1.5, 2.0, 3.0]
 const usual_ratios = [0.02, 0.05, 0.1, 0.2, 0.5, 1.0, 2.0]
 
 // Returns the choices from the least reflux to the most. With none given, it tries the usual ones.
-pub fn compare(column: Column, given: [Reflux], rates: Rates) -> List<Choice> {
+pub fn compare(
+  column: Column,
+  given: [Reflux],
+  rates: Rates,
+  efficiency: Efficiency = ideal,
+) -> List<Choice> {
   // Each reflux that was asked for gets a row. The command line can't give one that isn't a number.
   claim every reflux in given {
     reflux.ratio_for(column).is_nan()
@@ -45,11 +51,15 @@ pub fn compare(column: Column, given: [Reflux], rates: Rates) -> List<Choice> {
   }
 
   claim every at in 1..result.size { not (result[at - 1].ratio >= result[at].ratio) }
-  claim every choice in result { is_outcome_at(column, choice.ratio, rates, choice.outcome) }
+  claim every choice in result {
+    is_outcome_at(column, choice.ratio, efficiency, rates, choice.outcome)
+  }
 
   // Whatever else changes, no row is a tray short, or is charged for another row's trays.
   claim every choice in result {
-    if choice.outcome is :priced(priced) { is_sound(column, choice.ratio, rates, priced) }
+    if choice.outcome is :priced(priced) {
+      is_sound(column, choice.ratio, efficiency, rates, priced)
+    }
   }
 
   ratios = if given.is_empty() {
@@ -59,20 +69,26 @@ pub fn compare(column: Column, given: [Reflux], rates: Rates) -> List<Choice> {
   }
 
   sorted_without_repeats(ratios)
-    .map(ratio => Choice { ratio, outcome: outcome_at(column, ratio, rates) })
+    .map(ratio => Choice { ratio, outcome: outcome_at(column, ratio, efficiency, rates) })
 }
 
 // Whether the outcome is what comes of designing the column at this ratio, and pricing that design.
-spec fn is_outcome_at(column: Column, ratio: F64, rates: Rates, outcome: Outcome) -> Bool {
+spec fn is_outcome_at(
+  column: Column,
+  ratio: F64,
+  efficiency: Efficiency,
+  rates: Rates,
+  outcome: Outcome,
+) -> Bool {
   opaque
 
   boiled = Section.stripping(column.separation).vapor_flow(ratio)
   condensed = (ratio + 1.0) * column.separation.distillate.flow
   match outcome {
-    :no_design(reason) => column.design(ratio) fails actual and actual == reason
-    :too_costly => column.design(ratio) returns design
+    :no_design(reason) => column.design(ratio, efficiency) fails actual and actual == reason
+    :too_costly => column.design(ratio, efficiency) returns design
       and rates.yearly_cost(design.trays.size, boiled, condensed) fails _
-    :priced(priced) => column.design(ratio) returns design
+    :priced(priced) => column.design(ratio, efficiency) returns design
       and identical(priced.design, design)
       and identical(priced.boiled, boiled)
       and rates.yearly_cost(design.trays.size, boiled, condensed) returns cost
@@ -80,9 +96,16 @@ spec fn is_outcome_at(column: Column, ratio: F64, rates: Rates, outcome: Outcome
   }
 }
 
-spec fn is_sound(column: Column, ratio: F64, rates: Rates, priced: Priced) -> Bool {
+spec fn is_sound(
+  column: Column,
+  ratio: F64,
+  efficiency: Efficiency,
+  rates: Rates,
+  priced: Priced,
+) -> Bool {
   trays = priced.design.trays
   priced.design.reflux == ratio
+    and priced.design.efficiency == efficiency
     and ratio > column.minimum.ratio
     and trays.size >= 1
     and trays[0].vapor >= column.separation.distillate.fraction
@@ -158,11 +181,11 @@ spec fn is_clearly_above(ratio: F64, limit: F64) -> Bool {
   limit < ratio <= 1e50 and limit * (1.0 + 1e-14) < ratio
 }
 
-fn outcome_at(column: Column, ratio: F64, rates: Rates) -> Outcome {
-  claim is_outcome_at(column, ratio, rates, result)
-  claim if result is :priced(priced) { is_sound(column, ratio, rates, priced) }
+fn outcome_at(column: Column, ratio: F64, efficiency: Efficiency, rates: Rates) -> Outcome {
+  claim is_outcome_at(column, ratio, efficiency, rates, result)
+  claim if result is :priced(priced) { is_sound(column, ratio, efficiency, rates, priced) }
 
-  design = column.design(ratio) catch reason { return :no_design(reason) }
+  design = column.design(ratio, efficiency) catch reason { return :no_design(reason) }
   boiled = Section.stripping(column.separation).vapor_flow(ratio)
   condensed = (ratio + 1.0) * column.separation.distillate.flow
   cost = rates.yearly_cost(design.trays.size, boiled, condensed) catch TooCostly(_) {

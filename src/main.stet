@@ -7,6 +7,7 @@ import ./comparison { Reflux }
 import ./costs { Hours, LatentHeat, Price, Rates }
 import ./curve { Fraction }
 import ./curve_file
+import ./efficiency { Efficiency, ideal }
 import ./feed { Feed }
 import ./report
 import ./separation { Separation }
@@ -19,6 +20,7 @@ data Options {
   distillate: Fraction,  // the composition wanted at the top
   bottoms: Fraction,  // the composition wanted at the bottom
   refluxes: List<Reflux>,  // a ratio to compare, such as 2.5, or 1.3x for 1.3 times the minimum
+  efficiency: Efficiency?,  // the trays' Murphree efficiency: 0.7, or 0.7,0.5 for top and bottom
   tray_price: Price = 5000.0,  // the yearly cost of one tray
   heating_price: Price = 10.0,  // the cost of a GJ at the reboiler
   cooling_price: Price = 0.5,  // the cost of a GJ at the condenser
@@ -34,6 +36,7 @@ Options is cli.Cli {
   distillate as "-d --distillate X"
   bottoms as "-b --bottoms X"
   refluxes as "-r --reflux R"
+  efficiency as "--efficiency E"
 }
 
 fn Options.rates(self) -> Rates {
@@ -56,9 +59,10 @@ fn run(options: Options) {
     fail Failure.no_design("{e}")
   }
 
-  choices = comparison.compare(column, options.refluxes, options.rates())
+  choices =
+    comparison.compare(column, options.refluxes, options.rates(), options.efficiency else ideal)
   best = comparison.cheapest(choices) else fail Failure.no_design(report.no_design(column, choices))
-  output = report.text(column, options.rates(), choices, best)
+  output = report.text(column, options.rates(), choices, best, options.efficiency)
   io.with_stdout(add => add(output)) catch e {
     fail Failure.lost_output("the output is incomplete: {e}")
   }

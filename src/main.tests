@@ -10,6 +10,11 @@ const out_of_reach_bottom_report: Str = embed "../test/out-of-reach-bottom.out"
 const within_reach_report: Str = embed "../test/within-reach.out"
 const blank_rows_report: Str = embed "../test/blank-rows.out"
 const highest_cheapest_report: Str = embed "../test/highest-cheapest.out"
+const real_trays_report: Str = embed "../test/real-trays.out"
+const real_trays_at_1_report: Str = embed "../test/real-trays-at-1.out"
+const real_trays_equal_report: Str = embed "../test/real-trays-equal.out"
+const real_trays_better_top_report: Str = embed "../test/real-trays-better-top.out"
+const real_trays_two_feeds_report: Str = embed "../test/real-trays-two-feeds.out"
 const high_boiling = "x,y\n0.2,0.15\n0.35,0.35\n0.6,0.7\n"
 const job = "--feed 100,0.3 --distillate 0.8 --bottoms 0.02"
 
@@ -51,6 +56,86 @@ test "the whole report, for two feeds" with scenarios {
   with_tool(() => {
     expect run_command("ethanol.csv -f 60,0.15 -f 40,0.5,0 -d 0.75 -b 0.02 -r 0.5 -r 1.5x -r 3")
       == CommandResult { stdout: two_feeds_report }
+  })
+}
+
+test "the whole report, for real trays" with scenarios {
+  with_tool(() => {
+    write_file("curve.csv", "x,y\n0.2,0.4\n0.5,0.7\n0.8,0.9\n")
+    for (options, report) in [
+      ("-f 100,0.5 --efficiency 0.7", real_trays_report),
+      ("-f 100,0.5 -r 1 -r 2 --efficiency 1", real_trays_at_1_report),
+      ("-f 20,0.5 -r 0.4 -r 0.6 -r 0.8 -r 1 --efficiency 0.5,0.5", real_trays_equal_report),
+      ("-f 100,0.5 -r 1.5 -r 3 --efficiency 0.8,0.4", real_trays_better_top_report),
+      ("-f 60,0.35 -f 40,0.65,0 -r 1.5 -r 2 --efficiency 0.5,0.775", real_trays_two_feeds_report),
+    ] {
+      expect run_command("curve.csv -d 0.8 -b 0.2 {options}") == CommandResult { stdout: report }
+    }
+
+    refused = run_command("curve.csv -f 100,0.5 -d 0.8 -b 0.2 -r 0.5 --efficiency 0.7")
+    expect refused == refusal(
+      1,
+      "no design at reflux 0.5000 (at or below the minimum); the minimum reflux is 0.5000",
+    )
+  })
+}
+
+test "an efficiency that isn't one or two fractions is refused" with scenarios {
+  with_tool(() => {
+    for figure in [
+      "70", "70%", "", "0.7,", ",0.7", "0.7,0.6,0.5", "0.7,70", "0", "0.0099", "1.0001", "-0.7",
+      "nan",
+    ] {
+      outcome = run_command("ethanol.csv {job} --efficiency={figure}")
+      expect outcome.exit_code == 2 and outcome.stdout == ""
+      expect outcome.stderr.contains("--efficiency")
+      expect outcome.stderr.contains("a fraction such as 0.7")
+    }
+
+    expect run_command("--help").stdout.contains("--efficiency E")
+  })
+}
+
+test "the hint and the heading go by real trays" with scenarios {
+  with_tool(() => {
+    // One ideal tray does this job at either reflux.
+    command = "ethanol.csv -f 1,0.3 -d 0.5 -b 0.03 -r 0.1 -r 1 --efficiency"
+    single = run_command("{command} 1").stdout
+    expect single.contains("At reflux 1.0000, 1 real tray between") and not single.contains(hint)
+    expect run_command("{command} 0.3").stdout.contains("  cheapest\n{hint}\n")
+  })
+}
+
+test "a row with too many real trays has no ideal count either" with scenarios {
+  with_tool(() => {
+    command = "ethanol.csv {job} -r 1.0539 -r 2"
+    expect not run_command(command).stdout.contains("no design")
+
+    report = run_command("{command} --efficiency 0.01").stdout
+    row = report.lines().first_where(line => line.starts_with("1.0539")) else panic("it's there")
+    expect row.words().list()[2..].join(" ")
+      == "- - - - - - - - no design: needs over 100,000 trays"
+  })
+}
+
+test "an efficiency changes no refusal, and nothing else in the summary" with scenarios {
+  with_tool(() => {
+    write_file("top.csv", "x,y\n0.2,0.53\n0.4,0.62\n0.6,0.7\n")
+    for command in [
+      "ethanol.csv -f 100,0.3 -d 0.95 -b 0.02",
+      "ethanol.csv -f 100,0.95 -d 0.8 -b 0.02",
+      "ethanol.csv -f 100,0.3 -d 1 -b 0.92",
+      "top.csv -f 100,0.3 -d 0.77 -b 0.2 -r 1x",
+    ] {
+      refused = run_command(command)
+      expect refused.exit_code == 1 and run_command("{command} --efficiency 0.7,0.5") == refused
+    }
+
+    command = "top.csv -f 100,0.3 -d 0.77 -b 0.2"
+    summary = run_command(command).stdout.cut_text("Yearly").0
+    row = "Efficiency      0.70 above the feeds, 0.50 below\n"
+    expect run_command("{command} --efficiency 0.7,0.5").stdout
+      .starts_with(summary.replace("Minimum reflux", "{row}Minimum reflux"))
   })
 }
 

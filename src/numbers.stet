@@ -25,6 +25,11 @@ pub fn given_places(fraction: F64) -> Int {
 // A ratio is written in full, since its last digit can cost a tray.
 pub fn ratio_text(ratio: F64) -> Text { exact_text(ratio, ratio_places) }
 
+// An efficiency has two places, or as many as the longer of the two that were given.
+pub fn share_text(share: F64, top: F64, bottom: F64) -> Text {
+  exact_text(share, max(exact_text(top, 2).size, exact_text(bottom, 2).size) - "0.".size)
+}
+
 // The highest ratio of four places that isn't above this one.
 pub fn round_ratio_down(ratio: F64) -> F64 {
   claim ratio.is_nan() or result <= ratio
@@ -95,6 +100,8 @@ expect amount_text_within(41.661771, 0.000005) == "41.66177"
 expect amount_text_within(49.99999999999999, 0.000005) == "50.0"
 expect ratio_text(3.0) == "3.0000" and ratio_text(1.23456) == "1.23456"
 expect ratio_text(F64.infinity()) == "Infinity"
+expect share_text(0.7, 0.7, 1.0) == "0.70" and share_text(1.0, 0.5, 0.775) == "1.000"
+expect share_text(0.7, 0.30000000000000004, 0.7) == "0.70000000000000000"
 expect round_ratio_down(each(1.2345, 1.23451, 1.23459)) == 1.2345
 expect round_ratio_within(1.234567, 0.1) == 1.2346 and round_ratio_within(1.234567, 1e-5) == 1.23457
 expect round_ratio_within(1e-20, 1e-23) == 1e-20

@@ -4,18 +4,30 @@ import ./column { Column, Design }
 import ./comparison { Choice, Outcome, Priced }
 import ./costs { Rates }
 import ./curve { Point }
+import ./efficiency { Efficiency }
 import ./minimum_reflux { Minimum }
 import ./numbers {
   amount_text, amount_text_within, fraction_text, fraction_text_apart, given_amount_text,
-  given_fraction_text, given_places, ratio_text, round_ratio_down,
+  given_fraction_text, given_places, ratio_text, round_ratio_down, share_text,
 }
 import ./separation { Product, Separation, Stream }
 
-pub fn text(column: Column, rates: Rates, choices: [Choice], best: Priced) -> Text {
+const ideal_trays_hint =
+  "Real trays fall short of equilibrium, so divide the count by their efficiency.\n"
+
+// With an efficiency, even one of 1, the report speaks of real trays.
+pub fn text(
+  column: Column,
+  rates: Rates,
+  choices: [Choice],
+  best: Priced,
+  efficiency: Efficiency?,
+) -> Text {
+  is_real = efficiency is not none
   [
-    summary(column, choices),
-    cost_table(column, rates, choices, best),
-    tray_table(column.separation, best.design),
+    summary(column, choices, efficiency),
+    cost_table(column, rates, choices, best, is_real),
+    tray_table(column.separation, best.design, is_real),
   ].join("\n")
 }
 
@@ -30,7 +42,7 @@ pub fn no_design(column: Column, choices: [Choice]) -> Text {
   parts.join("; ")
 }
 
-fn summary(column: Column, choices: [Choice]) -> Text {
+fn summary(column: Column, choices: [Choice], efficiency: Efficiency?) -> Text {
   separation = column.separation
   var rows: List<List<Text>> = [["Curve", curve_summary(separation)]]
   for at, feed in separation.feeds {
@@ -41,9 +53,16 @@ fn summary(column: Column, choices: [Choice]) -> Text {
   tolerance = flow_tolerance(column, choices)
   rows.push(["Distillate", product_text(separation.distillate, tolerance)])
   rows.push(["Bottoms", product_text(separation.bottoms, tolerance)])
+  if efficiency is some(given) { rows.push(["Efficiency", efficiency_text(given)]) }
   rows.push(["Minimum reflux", "{minimum_text(column)}, {limit_text(separation, column.minimum)}"])
   for warning in warnings(separation) { rows.push(["Warning", warning]) }
   unicode.format_table(rows, [])
+}
+
+fn efficiency_text(efficiency: Efficiency) -> Text {
+  (top, bottom) = (efficiency.top, efficiency.bottom)
+  if top == bottom { return share_text(top, top, bottom) }
+  "{share_text(top, top, bottom)} above the feeds, {share_text(bottom, top, bottom)} below"
 }
 
 // Past the outermost mixtures, the fit just heads for the pure liquid, and could miss an azeotrope.
@@ -93,13 +112,20 @@ fn limit_text(separation: Separation, minimum: Minimum) -> Text {
   }
 }
 
-fn cost_table(column: Column, rates: Rates, choices: [Choice], best: Priced) -> Text {
+fn cost_table(
+  column: Column,
+  rates: Rates,
+  choices: [Choice],
+  best: Priced,
+  is_real: Bool,
+) -> Text {
   var rows: List<List<Text>> = [
     [
       "Reflux", "R/Rmin", "Trays", "Feed tray", "Reboiler kW", "Tray cost", "Heating", "Cooling",
       "Total",
     ],
   ]
+  if is_real { rows[0].insert(2, "Ideal") }
   for choice in choices {
     multiple = choice.ratio / column.minimum.ratio
     var row: List<Text> = [
@@ -107,6 +133,7 @@ fn cost_table(column: Column, rates: Rates, choices: [Choice], best: Priced) -> 
       if multiple.is_finite() { multiple.to_fixed(2) } else { "-" },
     ]
     if choice.outcome is :priced(priced) {
+      if is_real { row.push(ideal_count_text(column, choice.ratio)) }
       row.append(cost_cells(priced, rates))
       if choice.ratio == best.design.reflux { row.push("cheapest") }
     } else {
@@ -122,6 +149,12 @@ fn cost_table(column: Column, rates: Rates, choices: [Choice], best: Priced) -> 
     + "for {rates.hours} hours with a latent heat of {rates.latent_heat} kJ/mol:\n\n"
     + unicode.format_table(rows, List.filled(rows[0].size, unicode.Align.right))
     + higher_reflux_hint(choices, best)
+}
+
+// Where real trays have a design, only rounding could leave ideal ones without.
+fn ideal_count_text(column: Column, ratio: F64) -> Text {
+  design = column.design(ratio) catch _ { return "-" }
+  "{design.trays.size}"
 }
 
 // More reflux only pays by saving trays, and every column needs one.
@@ -155,18 +188,29 @@ fn reason_text(outcome: Outcome) -> Text {
   }
 }
 
-fn tray_table(separation: Separation, design: Design) -> Text {
+fn tray_table(separation: Separation, design: Design, is_real: Bool) -> Text {
   places = purity_places(separation)
   var rows: List<List<Text>> = [["Tray", "Liquid x", "Vapor y"]]
   for at, tray in design.trays { rows.push(stage_cells("{at + 1}", tray, places)) }
-  for at, tray in design.feed_trays { rows[tray].push("<- feed {at + 1}") }
   rows.push(stage_cells("Reboiler", design.reboiler, places))
+  if is_real {
+    for at, cell in efficiency_column(design) { rows[at].push(cell) }
+  }
 
-  "At reflux {ratio_text(design.reflux)}, {design.trays.size.with_noun("ideal tray")} between a "
-    + "total condenser and the reboiler:\n\n"
-    + unicode.format_table(rows, [:right, :right, :right])
+  for at, tray in design.feed_trays { rows[tray].push("<- feed {at + 1}") }
+
+  count = design.trays.size.with_noun(if is_real { "real tray" } else { "ideal tray" })
+  "At reflux {ratio_text(design.reflux)}, {count} between a total condenser and the reboiler:\n\n"
+    + unicode.format_table(rows, List.filled(rows[0].size, unicode.Align.right))
     + "\nThe count is rounded up, so tray 1's vapor may be richer than was asked for.\n"
-    + "Real trays fall short of equilibrium, so divide the count by their efficiency.\n"
+    + if is_real { "" } else { ideal_trays_hint }
+}
+
+// The heading, and then each stage from the top down. The reboiler is ideal.
+fn efficiency_column(design: Design) -> List<Text> {
+  shares = List.filled_by(design.trays.size, at => design.efficiency_of(at + 1)) + [1.0]
+  ["Efficiency"]
+    + shares.map(share => share_text(share, design.efficiency.top, design.efficiency.bottom))
 }
 
 fn stage_cells(name: Str, stage: Point, places: Int) -> List<Text> {

@@ -18,7 +18,7 @@ const hint = "The cheapest is the highest reflux priced, so a higher one may cos
 fn printed(column: Column, given: [Reflux]) -> Text {
   choices = comparison.compare(column, given, rates)
   best = comparison.cheapest(choices) else return no_design(column, choices)
-  text(column, rates, choices, best)
+  text(column, rates, choices, best, none)
 }
 
 // The words in each row of the table that has this heading.
@@ -246,7 +246,7 @@ test "a report's azeotropes and last measurements are on the right sides of its 
   separation = job.separation()
   column = Column(separation) catch :beyond_precision { return }
   (low, high) = (separation.bottoms.fraction, separation.distillate.fraction)
-  report = summary(column, [])
+  report = summary(column, [], none)
 
   // The first figure on the line counts the mixtures.
   shown = figures(report, "Curve")[1..]
