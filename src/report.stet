@@ -13,7 +13,7 @@ import ./numbers {
 import ./separation { Product, Separation, Stream }
 
 const ideal_trays_hint =
-  "Real trays fall short of equilibrium, so divide the count by their efficiency.\n"
+  "Real trays fall short of equilibrium, so give --efficiency to count them.\n"
 
 // With an efficiency, even one of 1, the report speaks of real trays.
 pub fn text(

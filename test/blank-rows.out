@@ -22,4 +22,4 @@ At reflux 1.0000, 5 ideal trays between a total condenser and the reboiler:
 Reboiler    0.2000   0.4000
 
 The count is rounded up, so tray 1's vapor may be richer than was asked for.
-Real trays fall short of equilibrium, so divide the count by their efficiency.
+Real trays fall short of equilibrium, so give --efficiency to count them.

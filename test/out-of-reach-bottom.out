@@ -27,4 +27,4 @@ At reflux 8.0000, 9 ideal trays between a total condenser and the reboiler:
 Reboiler    0.1400   0.1666
 
 The count is rounded up, so tray 1's vapor may be richer than was asked for.
-Real trays fall short of equilibrium, so divide the count by their efficiency.
+Real trays fall short of equilibrium, so give --efficiency to count them.
