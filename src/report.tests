@@ -1,8 +1,12 @@
 // These tests go by the printed figures alone, as an engineer would.
 import ./comparison { Reflux }
 import ./curve { Curve }
+import ./efficiency { ideal }
 import ./feed { Feed }
-import ./samples { Decades, HardJob, Job, Percent, ethanol_water, least_lift, rough_points }
+import ./samples {
+  Decades, HardJob, Hundredths, Job, Percent, efficiency_of, ethanol_water, least_lift,
+  rough_points,
+}
 
 const rates = Rates {
   tray_price: 5000.0,
@@ -15,10 +19,10 @@ const rates = Rates {
 const hint = "The cheapest is the highest reflux priced, so a higher one may cost less."
 
 // The report, or the message if no choice has a design.
-fn printed(column: Column, given: [Reflux]) -> Text {
-  choices = comparison.compare(column, given, rates)
+fn printed(column: Column, given: [Reflux], efficiency: Efficiency? = none) -> Text {
+  choices = comparison.compare(column, given, rates, efficiency else ideal)
   best = comparison.cheapest(choices) else return no_design(column, choices)
-  text(column, rates, choices, best, none)
+  text(column, rates, choices, best, efficiency)
 }
 
 // The words in each row of the table that has this heading.
@@ -77,8 +81,27 @@ fn printed_feeds(report: Str, count: Int) -> List<Feed> {
   })
 }
 
+// The efficiencies above and below the feeds.
+fn printed_efficiencies(report: Str) -> (F64, F64) {
+  if not report.contains("\nEfficiency") { return (1.0, 1.0) }
+  shown = figures(report, "Efficiency")
+  (shown[0], shown[shown.size - 1])
+}
+
 // A column as a row of the report describes it.
-data Built { feeds: List<Feed>, reflux: F64, count: Int, feed_trays: List<Int> }
+data Built {
+  feeds: List<Feed>,
+  reflux: F64,
+  count: Int,
+  feed_trays: List<Int>,
+  efficiencies: (F64, F64),
+}
+
+fn Built.efficiency(self, tray: Int) -> F64 {
+  (top, bottom) = @efficiencies
+  if @feed_trays.all(entered => tray < entered) { return top }
+  if @feed_trays.all(entered => tray >= entered) { bottom } else { min(top, bottom) }
+}
 
 // Balances each stage from the reboiler up, with this distillate flow and these bottoms. Returns
 // the stages from the top down.
@@ -91,8 +114,10 @@ fn Built.stages(self, curve: Curve, top_flow: F64, bottoms: F64) -> List<Point> 
     expect up > 0.0 and down > 0.0
 
     // With bottoms that are richer than need be, the steps run off the top.
-    liquid = min((up * stages[stages.size - 1].vapor + light) / down, 1.0)
-    stages.push(curve.point_at(liquid))
+    below = stages[stages.size - 1].vapor
+    liquid = min((up * below + light) / down, 1.0)
+    shortfall = (1.0 - @efficiency(tray)) * (curve.vapor_over(liquid) - below)
+    stages.push(Point { liquid, vapor: curve.vapor_over(liquid) - shortfall })
     for at, feed in @feeds {
       if @feed_trays[at] != tray { continue }
       down -= feed.q * feed.flow
@@ -130,11 +155,17 @@ fn whole_number(word: Str) -> Int {
   word.replace(",", "").to_int() else panic("it's a whole number")
 }
 
-fn check_as_printed(column: Column, given: [Reflux]) {
+// The cost table's rows, without any column of ideal counts.
+fn cost_rows(report: Str) -> List<List<Text>> {
+  rows = table_rows(report, "R/Rmin")
+  if report.contains("  Ideal  ") { rows.map(row => row[..2] + row[3..]) } else { rows }
+}
+
+fn check_as_printed(column: Column, given: [Reflux], efficiency: Efficiency? = none) {
   separation = column.separation
   (top, bottom) = (separation.distillate, separation.bottoms)
-  report = printed(column, given)
-  rows = table_rows(report, "R/Rmin").filter(row => row[2] != "-")
+  report = printed(column, given, efficiency)
+  rows = cost_rows(report).filter(row => row[2] != "-")
   if rows.is_empty() {
     expect report.contains("(needs over 100,000 trays); the minimum")
     return
@@ -158,7 +189,14 @@ fn check_as_printed(column: Column, given: [Reflux]) {
   expect rows.count(row => row.has("cheapest")) == 1
   for row in rows {
     feed_trays = row[3..feeds_end].map(word => whole_number(word))
-    built = Built { feeds, reflux: number(row[0]), count: whole_number(row[2]), feed_trays }
+    built = Built {
+      feeds,
+      reflux: number(row[0]),
+      count: whole_number(row[2]),
+      feed_trays,
+      efficiencies: printed_efficiencies(report),
+    }
+
     stages = built.stages_for(separation.curve, top.fraction, bottom.fraction)
 
     // Where a tray lands right on the purity, the two calculations may round it to either side.
@@ -182,13 +220,14 @@ fn check_as_printed(column: Column, given: [Reflux]) {
     expect costs[0] == 5000 * whole_number(row[2]) and costs.sum() == whole_number(row[total_at])
     if row.has("cheapest") {
       expect rows.all(other => costs.sum() <= whole_number(other[total_at]))
-      expect report.contains("At reflux {row[0]}, {whole_number(row[2]).with_commas()} ideal tray")
-      check_tray_table(report, stages, feed_trays)
+      kind = if efficiency is none { "ideal" } else { "real" }
+      expect report.contains("At reflux {row[0]}, {built.count.with_commas()} {kind} tray")
+      check_tray_table(report, stages, built, efficiency is not none)
     }
   }
 }
 
-fn check_tray_table(report: Str, stages: [Point], feed_trays: [Int]) {
+fn check_tray_table(report: Str, stages: [Point], built: Built, is_real: Bool) {
   rows = table_rows(report, "Liquid x")
   expect rows.size == stages.size
   expect number(rows[0][2]) >= figures(report, "Distillate")[1]
@@ -197,13 +236,16 @@ fn check_tray_table(report: Str, stages: [Point], feed_trays: [Int]) {
     expect row[0] == if at == rows.size - 1 { "Reboiler" } else { "{at + 1}" }
     expect number(row[1]).is_near(stages[at].liquid, 6e-5)
     expect number(row[2]).is_near(stages[at].vapor, 6e-5)
+    if is_real {
+      expect number(row[3]) == if at == built.count { 1.0 } else { built.efficiency(at + 1) }
+    }
 
     var marks = List<Text>()
-    for index, tray in feed_trays {
+    for index, tray in built.feed_trays {
       if tray == at + 1 { marks.push("<- feed {index + 1}") }
     }
 
-    expect row[3..].join(" ") == marks.join(" ")
+    expect row[if is_real { 4 } else { 3 }..].join(" ") == marks.join(" ")
   }
 }
 
@@ -216,10 +258,47 @@ test "each column that's built as printed gives the purities" (job: HardJob) {
   check_as_printed(column, [:times_minimum(1.05), :ratio(1.5 * column.minimum.ratio + 0.5)])
 }
 
+test "each column that's built as printed, from real trays, gives the purities" (
+  job: HardJob,
+  top: Hundredths,
+  bottom: Hundredths,
+) {
+  separation = job.separation()
+  if least_lift(separation) < 1e-9 { return }  // As for ideal trays.
+  column = Column(separation)
+  given: List<Reflux> = [:times_minimum(1.05), :ratio(1.5 * column.minimum.ratio + 0.5)]
+  check_as_printed(column, given, efficiency_of(top, bottom))
+}
+
+test "the ideal counts are those without an efficiency, and at 1 so is all the rest" (
+  job: Job,
+  top: Hundredths,
+  bottom: Hundredths,
+) {
+  column = Column(job.separation())
+  given: List<Reflux> = [
+    :times_minimum(1.0),
+    :times_minimum(1.3),
+    :ratio(column.minimum.ratio + 2.0),
+  ]
+  (plain, at_one) = (printed(column, given), printed(column, given, ideal))
+  expect cost_rows(at_one) == cost_rows(plain)
+  expect table_rows(at_one, "Liquid x").map(row => row[..3] + row[4..])
+    == table_rows(plain, "Liquid x")
+
+  for at, row in table_rows(printed(column, given, efficiency_of(top, bottom)), "R/Rmin") {
+    ideal_row = cost_rows(plain)[at]
+    expect row[..2] == ideal_row[..2]
+    expect row[2] == if row[3] == "-" { "-" } else { ideal_row[2] }
+  }
+}
+
 test "ethanol's usual choices, built as printed, give the purities" {
   feed = Feed { flow: each(1000.0, 100.04), fraction: each(0.45, 0.33333) }
   (distillate, bottoms) = (each(0.74, 0.80004, 0.89429), each(0.001, 0.020049, 1e-5))
-  check_as_printed(Column(Separation(ethanol_water(), [feed], distillate, bottoms)), [])
+  column = Column(Separation(ethanol_water(), [feed], distillate, bottoms))
+  check_as_printed(column, [])
+  check_as_printed(column, [], Efficiency { top: 0.7125, bottom: 0.5 })
 }
 
 test "a column whose reboiler barely boils, built as printed, gives the purities" (
@@ -229,7 +308,8 @@ test "a column whose reboiler barely boils, built as printed, gives the purities
   feed = Feed { flow: 100.0, fraction: 0.3 + F64(place) / 700.0, q: each(0.0, -1.0) }
   column = Column(Separation(ethanol_water(), [feed], 0.77, 0.3))
   expect column.minimum.limit == :no_boilup
-  check_as_printed(column, [:times_minimum(1.0 + 1.0 / 10.0.powi(decades))])
+  efficiency = each(none, some(efficiency_of(70, 50)), some(efficiency_of(50, 70)))
+  check_as_printed(column, [:times_minimum(1.0 + 1.0 / 10.0.powi(decades))], efficiency)
 }
 
 test "the distillate that's printed draws off enough ethanol to clean the bottoms" {
