@@ -25,3 +25,12 @@ ideal_curve 1.0001 2000 > close.csv
 grep -q '91,906 ideal trays' out || fail 'expected 91,906 trays'
 grep -q 'no design: needs over 100,000 trays' out || fail 'expected the tray limit at 2x'
 [ "$(grep -cE '^ *[0-9]+ +0\.[0-9]+ +0\.[0-9]+' out)" -eq 91906 ] || fail 'expected every tray'
+
+# Trays this poor take tens of thousands, and each is a place that any of the 40 feeds could enter.
+ideal_curve 1.1 2000 > narrow.csv
+for efficiency in 0.02,0.01 0.01,0.02; do
+  "$PROGRAM" narrow.csv $feeds -d 0.9999 -b 0.0001 --efficiency $efficiency > out
+  grep -qE ' [0-9]{2},[0-9]{3} real trays' out || fail 'expected tens of thousands of real trays'
+  [ "$(grep -o '<- feed [0-9]*' out | wc -l)" -eq 40 ] || fail 'expected 40 real feed entries'
+  [ "$(grep -o '<- feed [0-9]*' out | sort -u | wc -l)" -eq 40 ] || fail 'expected each feed once'
+done
