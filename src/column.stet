@@ -25,6 +25,20 @@ pub data Design {
 }
 
 pub fn Design.efficiency_of(self, number: Int) -> Share {
+  // Trays above the highest feed tray have the first figure. The lowest feed tray and those under
+  // it have the second, and any other has the lower of the two.
+  claim result
+    == if @feed_trays.all(entered => number < entered) {
+      @efficiency.top
+    } else if @feed_trays.all(entered => entered <= number) {
+      @efficiency.bottom
+    } else {
+      min(@efficiency.top, @efficiency.bottom)
+    }
+
+  // That's the efficiency that the tray was stepped off with.
+  claim result == @efficiency.of_tray(@feed_trays.map(entered => entered <= number))
+
   @efficiency.of_tray(@feed_trays.map(entered => entered <= number))
 }
 
@@ -241,6 +255,8 @@ fn best_zone(
   reboiler: Point,
   max_trays: Int,
 ) -> FeedZone {
+  claim never fails NoDesign.too_little_reflux
+
   anywhere = FeedZone { lowest: 1, highest: max_trays }
   if efficiency.top == efficiency.bottom { return anywhere }
 

@@ -33,6 +33,11 @@ pub fn Efficiency.of_tray(self, is_above: [Bool]) -> Share {
 
 // What leaves a tray, given the vapor from below and the one in equilibrium with the tray's liquid.
 pub fn vapor_leaving(share: Share, below: Fraction, equilibrium: Fraction) -> Fraction {
+  claim result == if share == 1.0 { equilibrium } else { below + share * (equilibrium - below) }
+
+  // A tray whose liquid could enrich the vapor never makes it leaner.
+  claim if below <= equilibrium { below <= result }
+
   // Rounding mustn't move an ideal tray off the curve.
   if share == 1.0 { equilibrium } else { below + share * (equilibrium - below) }
 }
