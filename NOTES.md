@@ -39,6 +39,7 @@ None.
   the last line says to give the option. Two equal figures are the same as one.
 - Every efficiency is printed with two places, or with as many as either figure needs to be exact.
 - The `Ideal` column has a dash in a row with no design, even if ideal trays would have had one.
+- A real tray's step can be lost in rounding where an ideal one's isn't. That reflux gets no design.
 - Each feed has to lie strictly between the two purities, and neither purity may be 0 or 1. The
   purities are checked before the feeds.
 - If an azeotrope lies strictly between a feed and the purities, the feed's refusal names it, or of

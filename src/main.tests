@@ -15,6 +15,7 @@ const real_trays_at_1_report: Str = embed "../test/real-trays-at-1.out"
 const real_trays_equal_report: Str = embed "../test/real-trays-equal.out"
 const real_trays_better_top_report: Str = embed "../test/real-trays-better-top.out"
 const real_trays_two_feeds_report: Str = embed "../test/real-trays-two-feeds.out"
+const real_trays_ethanol_report: Str = embed "../test/real-trays-ethanol.out"
 const high_boiling = "x,y\n0.2,0.15\n0.35,0.35\n0.6,0.7\n"
 const job = "--feed 100,0.3 --distillate 0.8 --bottoms 0.02"
 
@@ -77,6 +78,13 @@ test "the whole report, for real trays" with scenarios {
       1,
       "no design at reflux 0.5000 (at or below the minimum); the minimum reflux is 0.5000",
     )
+  })
+}
+
+test "the whole report, for the README's example of real trays" with scenarios {
+  with_tool(() => {
+    expect run_command("ethanol.csv {job} --efficiency 0.7,0.5")
+      == CommandResult { stdout: real_trays_ethanol_report }
   })
 }
 
