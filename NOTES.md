@@ -1,7 +1,9 @@
 # Notes
 
 ## Open questions about the spec
-None.
+- What should the chosen row be called when a design that's too tall for `--max-trays` costs less?
+  The ticket doesn't say, and `cheapest` would break rule 6. For now it's marked `cheapest that fits`,
+  and gets no line saying that the cheapest is the highest reflux priced.
 
 ## Rules that must always hold
 1. A column that's built as printed, from trays of the printed efficiencies or else ideal ones, gives
@@ -19,6 +21,8 @@ None.
    The exception is a purity of 0 or 1, which is refused first.
 10. At the same reflux, lowering an efficiency never saves a tray. At 1, the trays, feed trays and
     costs are exactly the ideal ones.
+11. The column whose trays are printed never has more trays than my limit.
+12. A limit never changes a figure in the cost table.
 
 ## Other rules
 - Stepping starts at the reboiler, so the bottoms are exactly as asked, and the spare part of a tray
@@ -69,3 +73,10 @@ None.
   too, with a longer one.
 - With no `--reflux`, a minimum below 0.01 gets ratios from 0.02 to 2 in place of its multiples.
 - Each part of a cost is rounded to a whole unit. Of two equal totals, the lower reflux is cheapest.
+- With `--max-trays`, the tray table is for the lowest total among the designs that fit, and of two
+  equal totals, the lower reflux. Its row is marked `cheapest` if no design at all costs less, even if
+  one that's too tall costs the same.
+- For the hint at a higher reflux, a design that's too tall counts among those priced.
+- When no design fits, the fewest trays are those of the shortest design. A choice with no design, as
+  when its cost is too large to count, is left out. The count has no commas, so it can be given back
+  as the limit.
