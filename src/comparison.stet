@@ -30,6 +30,13 @@ pub data Priced { design: Design, boiled: F64, cost: YearlyCost }
 pub type Outcome = priced(Priced) | no_design(NoDesign) | too_costly
 pub data Choice { ratio: F64, outcome: Outcome }
 
+// The most trays that the user has room for. The reboiler isn't one.
+pub type TrayLimit = Int where 1 <= it <= 100_000, "must be a whole number from 1 to 100000"
+
+pub fn Priced.fits(self, limit: TrayLimit?) -> Bool {
+  @design.trays.size <= (limit else return true)
+}
+
 const usual_multiples = [1.02, 1.05, 1.1, 1.2, 1.3, 1.5, 2.0, 3.0]
 const usual_ratios = [0.02, 0.05, 0.1, 0.2, 0.5, 1.0, 2.0]
 
@@ -195,9 +202,10 @@ fn outcome_at(column: Column, ratio: F64, efficiency: Efficiency, rates: Rates) 
   :priced(Priced { design, boiled, cost })
 }
 
-// The design with the lowest yearly cost. Of equal ones, it's the first.
-pub fn cheapest(choices: [Choice]) -> Priced? {
-  claim (result is none) == not choices.any(choice => choice.outcome is :priced(_))
+// The design with the lowest yearly cost, among those that fit. Of equal ones, it's the first.
+pub fn cheapest(choices: [Choice], limit: TrayLimit? = none) -> Priced? {
+  claim (result is none)
+    == not choices.any(choice => choice.outcome is :priced(priced) and priced.fits(limit))
   claim if result is some(chosen) {
     any choice in choices {
       choice.outcome is :priced(priced) and identical(priced, chosen)
@@ -206,7 +214,7 @@ pub fn cheapest(choices: [Choice]) -> Priced? {
 
   claim if result is some(chosen) {
     every choice in choices {
-      if choice.outcome is :priced(other) {
+      if choice.outcome is :priced(other) and other.fits(limit) {
         chosen.cost.trays + chosen.cost.heating + chosen.cost.cooling
           <= other.cost.trays + other.cost.heating + other.cost.cooling
       }
@@ -216,6 +224,7 @@ pub fn cheapest(choices: [Choice]) -> Priced? {
   var best: Priced? = none
   for choice in choices {
     :priced(priced) = choice.outcome else continue
+    if not priced.fits(limit) { continue }
     if best is some(so_far) and so_far.cost.total() <= priced.cost.total() { continue }
     best = priced
   }

@@ -15,8 +15,8 @@ fn ideal_column(q: F64, distillate: F64) -> Column {
   Column(Separation(ideal_curve(2.5), [Feed { flow: 100.0, fraction: 0.5, q }], distillate, 0.05))
 }
 
-fn best_reflux(given: [Reflux], prices: Rates) -> F64? {
-  cheapest(compare(ideal_column(1.0, 0.95), given, prices))?.design.reflux
+fn best_reflux(given: [Reflux], prices: Rates, limit: TrayLimit? = none) -> F64? {
+  cheapest(compare(ideal_column(1.0, 0.95), given, prices), limit)?.design.reflux
 }
 
 expect Reflux.read("2.5") == :ratio(2.5) and Reflux.read("1.3x") == :times_minimum(1.3)
@@ -52,6 +52,17 @@ test "the cheapest choice follows the prices" {
 test "of two choices that cost the same, the lower reflux wins" {
   free = Rates { ..rates, tray_price: 0.0, heating_price: 0.0, cooling_price: 0.0 }
   expect best_reflux([:ratio(3.0), :ratio(2.0)], free) == 2.0
+  expect best_reflux([:ratio(3.0), :ratio(2.0), :ratio(1.3)], free, 10) == 2.0
+}
+
+test "a design fits a limit of its own tray count, and no lower one" {
+  given: List<Reflux> = [:ratio(1.0), :ratio(1.3), :ratio(2.0), :ratio(5.0)]
+
+  // These take 14, 10 and 7 trays, and each costs more than the one before.
+  expect best_reflux(given, rates, each(14, 100_000)) == 1.3
+  expect best_reflux(given, rates, each(10, 13)) == 2.0
+  expect best_reflux(given, rates, each(7, 9)) == 5.0
+  expect best_reflux(given, rates, each(1, 6)) is none
 }
 
 test "a vapor feed spares the reboiler, but not the condenser" {
