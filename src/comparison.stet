@@ -231,3 +231,15 @@ pub fn cheapest(choices: [Choice], limit: TrayLimit? = none) -> Priced? {
 
   best
 }
+
+// The design with the fewest trays. Of equal ones, it's the first.
+pub fn shortest(choices: [Choice]) -> Priced? {
+  var best: Priced? = none
+  for choice in choices {
+    :priced(priced) = choice.outcome else continue
+    if best is some(so_far) and so_far.design.trays.size <= priced.design.trays.size { continue }
+    best = priced
+  }
+
+  best
+}

@@ -3,7 +3,7 @@ import cli
 import io
 import system
 import ./column { Column }
-import ./comparison { Reflux }
+import ./comparison { Reflux, TrayLimit }
 import ./costs { Hours, LatentHeat, Price, Rates }
 import ./curve { Fraction }
 import ./curve_file
@@ -21,6 +21,7 @@ data Options {
   bottoms: Fraction,  // the composition wanted at the bottom
   refluxes: List<Reflux>,  // a ratio to compare, such as 2.5, or 1.3x for 1.3 times the minimum
   efficiency: Efficiency?,  // the trays' Murphree efficiency: 0.7, or 0.7,0.5 for top and bottom
+  max_trays: TrayLimit?,  // the most trays that there's room for, not counting the reboiler
   tray_price: Price = 5000.0,  // the yearly cost of one tray
   heating_price: Price = 10.0,  // the cost of a GJ at the reboiler
   cooling_price: Price = 0.5,  // the cost of a GJ at the condenser
@@ -61,8 +62,11 @@ fn run(options: Options) {
 
   choices =
     comparison.compare(column, options.refluxes, options.rates(), options.efficiency else ideal)
-  best = comparison.cheapest(choices) else fail Failure.no_design(report.no_design(column, choices))
-  output = report.text(column, options.rates(), choices, best, options.efficiency)
+  best = comparison.cheapest(choices, options.max_trays)
+    else fail Failure.no_design(report.no_design(column, choices, options.max_trays))
+
+  output =
+    report.text(column, options.rates(), choices, best, options.efficiency, options.max_trays)
   io.with_stdout(add => add(output)) catch e {
     fail Failure.lost_output("the output is incomplete: {e}")
   }

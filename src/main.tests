@@ -16,6 +16,9 @@ const real_trays_equal_report: Str = embed "../test/real-trays-equal.out"
 const real_trays_better_top_report: Str = embed "../test/real-trays-better-top.out"
 const real_trays_two_feeds_report: Str = embed "../test/real-trays-two-feeds.out"
 const real_trays_ethanol_report: Str = embed "../test/real-trays-ethanol.out"
+const limit_ideal_report: Str = embed "../test/limit-ideal.out"
+const limit_real_report: Str = embed "../test/limit-real.out"
+const limit_warnings_report: Str = embed "../test/limit-warnings.out"
 const high_boiling = "x,y\n0.2,0.15\n0.35,0.35\n0.6,0.7\n"
 const job = "--feed 100,0.3 --distillate 0.8 --bottoms 0.02"
 
@@ -144,6 +147,91 @@ test "an efficiency changes no refusal, and nothing else in the summary" with sc
     row = "Efficiency      0.70 above the feeds, 0.50 below\n"
     expect run_command("{command} --efficiency 0.7,0.5").stdout
       .starts_with(summary.replace("Minimum reflux", "{row}Minimum reflux"))
+  })
+}
+
+test "the whole report, with a tray limit" with scenarios {
+  with_tool(() => {
+    write_file("curve.csv", "x,y\n0.2,0.4\n0.5,0.7\n0.8,0.9\n")
+    for (options, report) in [
+      ("-f 100,0.5 -d 0.8 -b 0.2 --max-trays 7", limit_ideal_report),
+      (
+        "-f 20,0.5 -d 0.8 -b 0.2 -r 0.4 -r 0.6 -r 0.8 -r 1 --efficiency 0.5 --max-trays 9",
+        limit_real_report,
+      ),
+      (
+        "-f 60,0.35 -f 40,0.65,0 -d 0.85 -b 0.1 -r 1.05x -r 1.5x -r 3x --max-trays 100000",
+        limit_warnings_report,
+      ),
+    ] {
+      expect run_command("curve.csv {options}") == CommandResult { stdout: report }
+    }
+  })
+}
+
+test "a design isn't called the cheapest when one that's too tall costs less" with scenarios {
+  with_tool(() => {
+    report = run_command("ethanol.csv {job} --max-trays 8").stdout
+    expect report.contains(" 335,126  too tall\n")
+    expect report.contains(" 479,198  cheapest that fits\n\nAt reflux 3.1615, 8 ideal trays")
+
+    // Here every design costs the same.
+    free = "--tray-price 0 --heating-price 0 --cooling-price 0"
+    expect run_command("ethanol.csv {job} {free} --max-trays 13").stdout.contains(" 0  cheapest\n")
+  })
+}
+
+test "when no design fits, the shortest is named at its lowest reflux" with scenarios {
+  with_tool(() => {
+    write_file("curve.csv", "x,y\n0.2,0.4\n0.5,0.7\n0.8,0.9\n")
+    command = "curve.csv -f 100,0.5 -d 0.8 -b 0.2 --max-trays 6"
+    for (options, shortest) in [
+      ("-r 0.6 -r 1 --efficiency 0.5", "9 trays, at reflux 1.0000"),
+      ("-r 0.65 -r 0.6 -r 0.55 -r 0.4", "7 trays, at reflux 0.6000"),
+      ("-r 0.6 -r 1e30", "7 trays, at reflux 0.6000"),  // The second is too costly to count.
+    ] {
+      expect run_command("{command} {options}")
+        == refusal(1, "no design fits --max-trays 6: the shortest needs {shortest}")
+    }
+
+    write_file("top.csv", "x,y\n0.2,0.53\n0.4,0.62\n0.6,0.7\n")
+    expect run_command("top.csv -f 100,0.3 -d 0.77 -b 0.2 -r 5 --max-trays 1") == refusal(
+      1,
+      "no design fits --max-trays 1: the shortest needs 4 trays, at reflux 5.0000; "
+        + "no mixture above x = 0.6000 was measured, so the curve there is a guess; "
+        + "the measurements head for an azeotrope near x = 0.7667, "
+        + "so the distillate purity may be out of reach",
+    )
+  })
+}
+
+test "a tray limit changes no other refusal" with scenarios {
+  with_tool(() => {
+    write_file("curve.csv", "x,y\n0.2,0.4\n0.5,0.7\n0.8,0.9\n")
+    for (command, reason) in [
+      ("curve.csv -f 100,0.5 -d 0.8 -b 0.2 -r 0.5", "at or below the minimum"),
+      ("ethanol.csv {job} -r 1.0539 --efficiency 0.01", "needs over 100,000 trays"),
+      ("ethanol.csv {job} -r 2 --tray-price 1e18", "too large to count"),
+      ("ethanol.csv -f 100,0.3 -d 0.95 -b 0.02", "beyond the azeotrope"),
+    ] {
+      refused = run_command(command)
+      expect refused.exit_code == 1 and refused.stderr.contains(reason)
+      expect run_command("{command} --max-trays 6") == refused
+    }
+  })
+}
+
+test "a tray limit that isn't a whole number from 1 to 100000 is refused" with scenarios {
+  with_tool(() => {
+    for figure in [
+      "0", "20.5", "-1", "100001", "99999999999999999999", "", "1,000", "1e2", "many",
+    ] {
+      outcome = run_command("ethanol.csv {job} --max-trays={figure}")
+      expect outcome.exit_code == 2 and outcome.stdout == ""
+      expect outcome.stderr.contains("--max-trays")
+    }
+
+    expect run_command("--help").stdout.contains("--max-trays N")
   })
 }
 

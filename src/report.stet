@@ -1,7 +1,7 @@
 // The text that the command prints.
 import unicode
 import ./column { Column, Design }
-import ./comparison { Choice, Outcome, Priced }
+import ./comparison { Choice, Outcome, Priced, TrayLimit }
 import ./costs { Rates }
 import ./curve { Point }
 import ./efficiency { Efficiency }
@@ -22,27 +22,35 @@ pub fn text(
   choices: [Choice],
   best: Priced,
   efficiency: Efficiency?,
+  max_trays: TrayLimit?,
 ) -> Text {
   is_real = efficiency is not none
   [
-    summary(column, choices, efficiency),
-    cost_table(column, rates, choices, best, is_real),
+    summary(column, choices, efficiency, max_trays),
+    cost_table(column, rates, choices, best, is_real, max_trays),
     tray_table(column.separation, best.design, is_real),
   ].join("\n")
 }
 
-// Says why none of the choices has a design.
-pub fn no_design(column: Column, choices: [Choice]) -> Text {
-  reasons = choices.map(choice => "{ratio_text(choice.ratio)} ({reason_text(choice.outcome)})")
-  var parts: List<Text> = [
-    "no design at reflux {reasons.join(" or ")}",
-    "the minimum reflux is {minimum_text(column)}",
-  ]
-  parts.append(warnings(column.separation))
-  parts.join("; ")
+// Says why none of the choices has a design that fits.
+pub fn no_design(column: Column, choices: [Choice], max_trays: TrayLimit?) -> Text {
+  reason = if max_trays is some(limit) and comparison.shortest(choices) is some(shortest) {
+    "no design fits --max-trays {limit}: the shortest needs {shortest.design.trays.size} trays, "
+      + "at reflux {ratio_text(shortest.design.reflux)}"
+  } else {
+    reasons = choices.map(choice => "{ratio_text(choice.ratio)} ({reason_text(choice.outcome)})")
+    "no design at reflux {reasons.join(" or ")}; the minimum reflux is {minimum_text(column)}"
+  }
+
+  ([reason] + warnings(column.separation)).join("; ")
 }
 
-fn summary(column: Column, choices: [Choice], efficiency: Efficiency?) -> Text {
+fn summary(
+  column: Column,
+  choices: [Choice],
+  efficiency: Efficiency?,
+  max_trays: TrayLimit?,
+) -> Text {
   separation = column.separation
   var rows: List<List<Text>> = [["Curve", curve_summary(separation)]]
   for at, feed in separation.feeds {
@@ -55,6 +63,7 @@ fn summary(column: Column, choices: [Choice], efficiency: Efficiency?) -> Text {
   rows.push(["Bottoms", product_text(separation.bottoms, tolerance)])
   if efficiency is some(given) { rows.push(["Efficiency", efficiency_text(given)]) }
   rows.push(["Minimum reflux", "{minimum_text(column)}, {limit_text(separation, column.minimum)}"])
+  if max_trays is some(limit) { rows.push(["Tray limit", "{limit}"]) }
   for warning in warnings(separation) { rows.push(["Warning", warning]) }
   unicode.format_table(rows, [])
 }
@@ -118,7 +127,10 @@ fn cost_table(
   choices: [Choice],
   best: Priced,
   is_real: Bool,
+  max_trays: TrayLimit?,
 ) -> Text {
+  // A design that's too tall may cost less, and then the best mustn't be called the cheapest.
+  is_cheapest = comparison.cheapest(choices)?.cost.total() == best.cost.total()
   var rows: List<List<Text>> = [
     [
       "Reflux", "R/Rmin", "Trays", "Feed tray", "Reboiler kW", "Tray cost", "Heating", "Cooling",
@@ -135,7 +147,10 @@ fn cost_table(
     if choice.outcome is :priced(priced) {
       if is_real { row.push(ideal_count_text(column, choice.ratio)) }
       row.append(cost_cells(priced, rates))
-      if choice.ratio == best.design.reflux { row.push("cheapest") }
+      if not priced.fits(max_trays) { row.push("too tall") }
+      if choice.ratio == best.design.reflux {
+        row.push(if is_cheapest { "cheapest" } else { "cheapest that fits" })
+      }
     } else {
       row.grow_to(rows[0].size, "-")
       row.push("no design: {reason_text(choice.outcome)}")
@@ -148,7 +163,7 @@ fn cost_table(
     + "{rates.cooling_price} a GJ of cooling,\n"
     + "for {rates.hours} hours with a latent heat of {rates.latent_heat} kJ/mol:\n\n"
     + unicode.format_table(rows, List.filled(rows[0].size, unicode.Align.right))
-    + higher_reflux_hint(choices, best)
+    + if is_cheapest { higher_reflux_hint(choices, best) } else { "" }
 }
 
 // Where real trays have a design, only rounding could leave ideal ones without.

@@ -19,10 +19,15 @@ const rates = Rates {
 const hint = "The cheapest is the highest reflux priced, so a higher one may cost less."
 
 // The report, or the message if no choice has a design.
-fn printed(column: Column, given: [Reflux], efficiency: Efficiency? = none) -> Text {
+fn printed(
+  column: Column,
+  given: [Reflux],
+  efficiency: Efficiency? = none,
+  max_trays: TrayLimit? = none,
+) -> Text {
   choices = comparison.compare(column, given, rates, efficiency else ideal)
-  best = comparison.cheapest(choices) else return no_design(column, choices)
-  text(column, rates, choices, best, efficiency)
+  best = comparison.cheapest(choices, max_trays) else return no_design(column, choices, max_trays)
+  text(column, rates, choices, best, efficiency, max_trays)
 }
 
 // The words in each row of the table that has this heading.
@@ -326,7 +331,7 @@ test "a report's azeotropes and last measurements are on the right sides of its 
   separation = job.separation()
   column = Column(separation) catch :beyond_precision { return }
   (low, high) = (separation.bottoms.fraction, separation.distillate.fraction)
-  report = summary(column, [], none)
+  report = summary(column, [], none, none)
 
   // The first figure on the line counts the mixtures.
   shown = figures(report, "Curve")[1..]
