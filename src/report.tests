@@ -298,6 +298,72 @@ test "the ideal counts are those without an efficiency, and at 1 so is all the r
   }
 }
 
+// A row of a cost table that has a design.
+data Listed { reflux: Text, trays: Int, total: Int }
+
+fn listed_designs(report: Str) -> List<Listed> {
+  cost_rows(report).filter(row => row[2] != "-").map(row => {
+    total = row.last_where(word => word[0].is_digit()) else panic("it has figures")
+    Listed { reflux: row[0], trays: whole_number(row[2]), total: whole_number(total) }
+  })
+}
+
+// Edits a report that has no limit into the one that's due, as far as the end of the cost table.
+fn with_limit(plain: Str, limit: Int, chosen: Listed) -> Text {
+  designs = listed_designs(plain)
+  is_cheapest = designs.all(other => chosen.total <= other.total)
+  var due = ""
+  for line in plain.cut_text("\nAt reflux").0.lines() {
+    if line == hint { continue }
+    due.add(line.trim_suffix("  cheapest"))
+    if designs.first_where(row => line.trim().starts_with("{row.reflux} ")) is some(row) {
+      if row.trays > limit { due.add("  too tall") }
+      if row == chosen {
+        due.add(if is_cheapest { "  cheapest" } else { "  cheapest that fits" })
+      }
+    }
+
+    due.add("\n")
+    if line.starts_with("Minimum reflux") { due.add("Tray limit      {limit}\n") }
+  }
+
+  if is_cheapest and designs.size >= 2 and designs.last() == chosen and chosen.trays > 1 {
+    due.add("{hint}\n")
+  }
+
+  due
+}
+
+test "a limit only marks the cost table, and picks the lowest total that fits" (
+  job: Job,
+  shares: FewPercents,
+  efficiencies: (Hundredths, Hundredths)?,
+) {
+  column = Column(job.separation())
+  given = shares.map(share => Reflux.ratio((column.minimum.ratio + 0.1) * F64(share) / 20.0))
+  efficiency = efficiencies.map(((top, bottom)) => efficiency_of(top, bottom))
+  plain = printed(column, given, efficiency)
+  designs = listed_designs(plain)
+  if designs.is_empty() { expect printed(column, given, efficiency, 1) == plain }
+
+  for limit in designs.flat_map(row => [max(row.trays - 1, 1), row.trays]) {
+    report = printed(column, given, efficiency, limit)
+    fitting = designs.filter(row => row.trays <= limit)
+    chosen = fitting.min_by(row => (row.total, number(row.reflux))) else {
+      shortest = designs.min_by(row => (row.trays, number(row.reflux))) else panic("there's one")
+      expect report.cut(';').0
+        == "no design fits --max-trays {limit}: "
+          + "the shortest needs {shortest.trays} trays, at reflux {shortest.reflux}"
+      continue
+    }
+
+    alone = printed(column, [:ratio(number(chosen.reflux))], efficiency)
+    trays = alone.cut_text("\nAt reflux").1 else panic("it has a design")
+    expect report == "{with_limit(plain, limit, chosen)}\nAt reflux{trays}"
+    expect table_rows(report, "Liquid x").count(row => row[0] != "Reboiler") <= limit
+  }
+}
+
 test "ethanol's usual choices, built as printed, give the purities" {
   feed = Feed { flow: each(1000.0, 100.04), fraction: each(0.45, 0.33333) }
   (distillate, bottoms) = (each(0.74, 0.80004, 0.89429), each(0.001, 0.020049, 1e-5))
