@@ -34,6 +34,8 @@ pub data Choice { ratio: F64, outcome: Outcome }
 pub type TrayLimit = Int where 1 <= it <= 100_000, "must be a whole number from 1 to 100000"
 
 pub fn Priced.fits(self, limit: TrayLimit?) -> Bool {
+  claim result == if limit is some(most) { @design.trays.size <= most } else { true }
+
   @design.trays.size <= (limit else return true)
 }
 
@@ -207,8 +209,14 @@ pub fn cheapest(choices: [Choice], limit: TrayLimit? = none) -> Priced? {
   claim (result is none)
     == not choices.any(choice => choice.outcome is :priced(priced) and priced.fits(limit))
   claim if result is some(chosen) {
-    any choice in choices {
-      choice.outcome is :priced(priced) and identical(priced, chosen)
+    chosen.fits(limit) and any at, choice in choices {
+      choice.outcome is :priced(priced)
+        and identical(priced, chosen)
+        and every earlier in choices[..at] {
+          if earlier.outcome is :priced(other) and other.fits(limit) {
+            chosen.cost.total() < other.cost.total()
+          }
+        }
     }
   }
 
@@ -234,6 +242,25 @@ pub fn cheapest(choices: [Choice], limit: TrayLimit? = none) -> Priced? {
 
 // The design with the fewest trays. Of equal ones, it's the first.
 pub fn shortest(choices: [Choice]) -> Priced? {
+  claim (result is none) == not choices.any(choice => choice.outcome is :priced(_))
+  claim if result is some(chosen) {
+    any at, choice in choices {
+      choice.outcome is :priced(priced)
+        and identical(priced, chosen)
+        and every earlier in choices[..at] {
+          if earlier.outcome is :priced(other) {
+            chosen.design.trays.size < other.design.trays.size
+          }
+        }
+    }
+  }
+
+  claim if result is some(chosen) {
+    every choice in choices {
+      if choice.outcome is :priced(other) { chosen.design.trays.size <= other.design.trays.size }
+    }
+  }
+
   var best: Priced? = none
   for choice in choices {
     :priced(priced) = choice.outcome else continue

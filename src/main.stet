@@ -54,6 +54,11 @@ fn Options.rates(self) -> Rates {
 type Failure = no_design(Text) | bad_input(Text) | lost_output(Text)
 
 fn run(options: Options) {
+  // The column that's reported never has more trays than the user's limit.
+  claim before report.text(best: shown) {
+    if options.max_trays is some(limit) { shown.design.trays.size <= limit }
+  }
+
   file = io.read(options.curve.path()) catch e { fail Failure.bad_input(e.unquoted()) }
   curve = curve_file.parse(file) catch e { fail Failure.bad_input("{options.curve.text()}: {e}") }
   column = Column(Separation(curve, options.feeds, options.distillate, options.bottoms)) catch e {
