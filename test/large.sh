@@ -26,6 +26,15 @@ grep -q '91,906 ideal trays' out || fail 'expected 91,906 trays'
 grep -q 'no design: needs over 100,000 trays' out || fail 'expected the tray limit at 2x'
 [ "$(grep -cE '^ *[0-9]+ +0\.[0-9]+ +0\.[0-9]+' out)" -eq 91906 ] || fail 'expected every tray'
 
+# That column just fits a limit of its own height. Large figures have no commas here.
+tallest='close.csv -f 100,0.5 -d 0.99 -b 0.01 -r 1e14 -r 2x --heating-price 0 --cooling-price 0'
+"$PROGRAM" $tallest --max-trays 91906 > limited
+grep -vx 'Tray limit      91906' limited | cmp - out || fail 'expected only the row for the limit'
+code=0
+"$PROGRAM" $tallest --max-trays 91905 > limited 2> out || code=$?
+[ "$code" -eq 1 ] && [ ! -s limited ] || fail 'expected a refusal one tray lower'
+grep -q 'needs 91906 trays' out || fail 'expected the fewest trays'
+
 # Trays this poor take tens of thousands, and each is a place that any of the 40 feeds could enter.
 ideal_curve 1.1 2000 > narrow.csv
 for efficiency in 0.02,0.01 0.01,0.02; do
