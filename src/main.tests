@@ -19,6 +19,7 @@ const real_trays_ethanol_report: Str = embed "../test/real-trays-ethanol.out"
 const limit_ideal_report: Str = embed "../test/limit-ideal.out"
 const limit_real_report: Str = embed "../test/limit-real.out"
 const limit_warnings_report: Str = embed "../test/limit-warnings.out"
+const limit_ethanol_report: Str = embed "../test/limit-ethanol.out"
 const high_boiling = "x,y\n0.2,0.15\n0.35,0.35\n0.6,0.7\n"
 const job = "--feed 100,0.3 --distillate 0.8 --bottoms 0.02"
 
@@ -166,6 +167,15 @@ test "the whole report, with a tray limit" with scenarios {
     ] {
       expect run_command("curve.csv {options}") == CommandResult { stdout: report }
     }
+  })
+}
+
+test "the whole report, for the README's example of a tray limit" with scenarios {
+  with_tool(() => {
+    command = "ethanol.csv {job} --efficiency 0.7,0.5 --max-trays"
+    expect run_command("{command} 20") == CommandResult { stdout: limit_ethanol_report }
+    expect run_command("{command} 10")
+      == refusal(1, "no design fits --max-trays 10: the shortest needs 13 trays, at reflux 3.1615")
   })
 }
 
