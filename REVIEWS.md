@@ -46,3 +46,67 @@ Each of these is documented or could fairly be wanted, but could hurt a user. Th
    the purity have a margin, as the minimum reflux and the azeotropes do?
 6. **A row of no-break spaces is blank only in UTF-8.** In a Windows-1252 file, which is otherwise
    accepted, the bytes `A0 2C A0 2C A0` get "x must be a mole fraction", for a line that looks empty.
+
+## 2027-01-07, second review, at 2ae1518
+
+**Two small bugs, both seen only with a cold feed of about ten parts in a billion or leaner.** None was
+found on an everyday job.
+
+### What was tried
+All of it ran on the release build, and looked where the first review hadn't.
+- 40,000 generated jobs, with up to 25 feeds whose flows span ten powers of ten, trace feeds, bottoms
+  down to 1e-12, flat stretches of curve, and refluxes from 1.000001 times the minimum. Each design of
+  up to 30,000 trays was stepped off again in 60 digits from its printed reflux and feed trays. That's
+  about 225,000 designs, and 13,000 of them had over 600 trays.
+- Each job with a report again: with its feeds shuffled, one split in two and all scaled, with an
+  efficiency lowered, and at its printed minimum. The minimum was checked against a scan of the curve.
+  Apart from exact ties, four jobs disagreed or lost a design to rounding (see bug 1 and question 5).
+- 3,500 jobs on curves with up to a dozen mixtures on and around the diagonal, for the refusals.
+- Options in any order, joined, repeated or with decimal commas. A curve from a slow pipe or with an odd
+  name, and a slow reader of the report. Title, unit and comment rows, semicolons, tabs and NULs.
+- A million points with about 100,000 azeotropes took 1.2 s, and 2,000 feeds took 0.4 s.
+
+### Bugs
+Both use examples/ethanol-water.csv.
+
+1. **A cold trace feed can go on the wrong tray, which costs a tray, and a lower efficiency then saves
+   it.** That breaks rules 2 and 10 in NOTES.md.
+   - Input: `-f 100,1e-12,1.4 -d 0.5 -b 1e-13 --efficiency 0.7`. The first row, at reflux 0.04212, should
+     have 44 trays with the feed on tray 3. Trying every feed tray in 60 digits gives that, with a top
+     vapor of 0.516, so it's no tie. The program has 45, with the feed on tray 5. With the lower
+     `--efficiency 0.7,0.69`, it has 44.
+   - Input: `-f 100,1e-9,1.15 -d 0.5 -b 1e-10 -r 1.000001x`. The right answer is 104 ideal trays with the
+     feed on tray 9, for a top vapor of 0.571. The program has 105, with the feed on tray 11, and refuses
+     `--max-trays 104`. With `--efficiency 1,0.9999`, it has 104.
+   - Such jobs can also get "the steps are too small to calculate" where a short column exists.
+     `-f 100,1e-12,1.4 -d 0.5 -b 1e-13 --efficiency 0.5 -r 1.005x` does, and 62 trays would work.
+   - In a sweep of q from 1 to 2, this began at a feed of 1e-9 for 1.000001x, and at 1e-12 for the
+     default refluxes.
+2. **A trace feed's pinch can be called a tangent pinch.** Input: `-f 100,1e-8,1.2 -d 0.5 -b 1e-10`. It
+   should say `pinched by feed 1`, since the place is on that feed's q-line, and it does for a feed of
+   2e-8. The program says `a tangent pinch at x = 0.0580, y = 0.3479`. The figures are right.
+
+### For the owner to decide
+The worst is first. The first review's six still stand.
+
+1. **An option that's given twice keeps its last value, with no warning.** `-f` and `-r` add up, so a
+   user may give each section's efficiency that way. On the ethanol example, `-f 100,0.3 -d 0.8 -b 0.02
+   --efficiency 0.5 --efficiency 0.7` gets 20 trays at reflux 1.5807, where `0.5,0.7` needs 27. Likewise,
+   `--max-trays 10 --max-trays 30` prints 17 trays. The summary does show the value that was used.
+   Should a repeat be refused?
+2. **The hint at a higher reflux is missing when the last rows have equally many trays.** On the ethanol
+   example, `-f 5,0.1 -d 0.5 -b 0.02` has 3 trays at both 2x and 3x, so 2x is cheapest at 18,274, with no
+   hint. But `-r 0.75` costs 14,287. Of 693 ethanol jobs with no hint, 24 cost over 10% more than
+   another reflux would. Should the hint show when no higher row has fewer trays than the cheapest?
+3. **A row that's commented out still counts, if the first column isn't x or y.** With the lines `T,x,y`,
+   `80,0.2,0.5` and `#81,0.5,0.6`, `-f 100,0.3 -d 0.8 -b 0.02` gets 37 trays, and 11 without the last line.
+   CSV has no comments, but where x comes first, such a row is refused. Should it be here too?
+4. **Prices in a large unit can pick the dearest design.** Each cost is rounded to a whole unit first.
+   README.md's first example, in millions (`--tray-price 0.005 --heating-price 0.00001 --cooling-price
+   0.0000005`), has every total at 0. So it calls 73 trays cheapest, which cost 74% more than the 17.
+   Should totals that small get a warning?
+5. **Rounding can leave a very tall column short, and not only add a tray.** With the mixtures (0.5, 0.8),
+   (0.9999, 0.99999) and (0.99995, 0.99999), `-f 100,0.7 -d 0.99999999 -b 0.5 -r 1.000001x` gets 41,991
+   trays, and the same curve in 60 digits needs 41,993. This was seen only with over 13,000 trays, at
+   that reflux and that purity or higher. README.md says that its rules are about the rounded figures.
+   Should such a reflux be refused as too close to the minimum?
