@@ -20,6 +20,7 @@ const limit_ideal_report: Str = embed "../test/limit-ideal.out"
 const limit_real_report: Str = embed "../test/limit-real.out"
 const limit_warnings_report: Str = embed "../test/limit-warnings.out"
 const limit_ethanol_report: Str = embed "../test/limit-ethanol.out"
+const quoted_notes_report: Str = embed "../test/quoted-notes.out"
 const high_boiling = "x,y\n0.2,0.15\n0.35,0.35\n0.6,0.7\n"
 const job = "--feed 100,0.3 --distillate 0.8 --bottoms 0.02"
 
@@ -613,6 +614,61 @@ test "other columns are ignored, even if they share a name or aren't UTF-8" with
     plain = run_command("plain.csv {job}")
     expect plain.exit_code == 0
     expect run_command("{each("errors", "excel")}.csv {job}") == plain
+  })
+}
+
+fn swallowed(file: Str, line: Int) -> CommandResult {
+  refusal(
+    2,
+    "{file}: line {line}: a quote may have swallowed rows; remove any ditto marks, "
+      + "and keep a cell that has a comma on one line",
+  )
+}
+
+test "ditto marks that would swallow rows are refused" with scenarios {
+  with_tool(() => {
+    write_file("curve.csv", "x,y,source\n0.2,0.4,lab\n0.5,0.7,\"\n0.65,0.72,\"\n0.8,0.9,book\n")
+    expect run_command("curve.csv -f 100,0.5 -d 0.8 -b 0.2") == swallowed("curve.csv", 3)
+
+    // These are on the six rows from x = 0.5079 to the azeotrope.
+    var marked = ""
+    for at, line in ethanol_water.lines() {
+      marked.add("{line},{if 11 <= at <= 16 { `"` } else { "source" }}\n")
+    }
+
+    write_file("marked.csv", marked)
+    for options in ["-f 100,0.52 -d 0.74 -b 0.02 -r 0.6", "-f 100,0.3 -d 0.9 -b 0.02"] {
+      expect run_command("marked.csv {options}") == swallowed("marked.csv", 12)
+    }
+  })
+}
+
+test "a cell with a line break and a comma is refused at the start of any row" with scenarios {
+  with_tool(() => {
+    for (text, line) in [
+      ("\nx,y,\"source,\nif any\"\n0.4,0.7,lab\n", 2),
+      ("x,y,source\n0.4,0.7,lab\n,,\"at 1 bar,\nby hand\"\n", 3),
+      ("x,y,a,b\n0.2,0.4,\"run\n1\",\n0.4,0.7,\"run\n2\",\"lab,\nbook\"\n", 4),
+      ("x,y,source\n0.4,0.7,lab\n\"too,\nshort\"\n", 3),
+      ("x,y,source\r\n0.4,0.7,\"lab,\r\nbook\"\r\n", 2),
+      ("x,y,source\n0.4,0.7,\"lab,\rbook\"\n", 2),
+    ] {
+      write_file("curve.csv", text)
+      expect run_command("curve.csv {job}") == swallowed("curve.csv", line)
+    }
+  })
+}
+
+test "a cell with only a line break or only a comma is read" with scenarios {
+  with_tool(() => {
+    for text in [
+      "x,y,\"source\nof the figure\"\n0.2,0.4,\"lab, run 2\"\n0.5,0.7,\"lab\nrun 3\"\n0.8,0.9,book\n",
+      "a,x,y,b\n\"lab\nrun 2\",0.2,0.4,\"book, page 3\"\n\"a, b\",0.5,0.7,\"c\nd\"\n,0.8,0.9,\n",
+    ] {
+      write_file("curve.csv", text)
+      expect run_command("curve.csv -f 100,0.5 -d 0.8 -b 0.2 -r 1")
+        == CommandResult { stdout: quoted_notes_report }
+    }
   })
 }
 
