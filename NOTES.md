@@ -4,6 +4,11 @@
 - What should the chosen row be called when a design that's too tall for `--max-trays` costs less?
   The ticket doesn't say, and `cheapest` would break rule 6. For now it's marked `cheapest that fits`,
   and gets no line saying that the cheapest is the highest reflux priced.
+- May a row be refused for its quotes when no one cell has both a line break and a comma? The ticket
+  says to read it, but that can break rule 13. Under `run,x,error,y,source`, the lines `",0.2,",0.4,"`
+  and `",0.5,",0.7,"` are one valid row, with the mixture (0.4, 0.5). For now rule 13 wins, and a row
+  is also refused if two of its lines each have a cell for every column. That goes by the header's width,
+  so it can miss a file whose header and every row are joined in pairs in the same way.
 
 ## Rules that must always hold
 1. A column that's built as printed, from trays of the printed efficiencies or else ideal ones, gives
@@ -23,6 +28,7 @@
     costs are exactly the ideal ones.
 11. The column whose trays are printed never has more trays than my limit.
 12. A limit never changes a figure in the cost table.
+13. A quote in another column never loses or changes a measurement without the file being refused.
 
 ## Other rules
 - Stepping starts at the reboiler, so the bottoms are exactly as asked, and the spare part of a tray
@@ -59,6 +65,7 @@
 - A row whose cells are all blank is skipped, whatever its width, even above the header. So is a row
   of the right width whose x and y are both blank. Tabs and no-break spaces are blank too. Skipped rows
   count in line numbers. A row with only one of x and y, or a stray quote, is refused.
+- In a quoted cell, a lone CR counts as a line break too.
 - The minimum reflux is printed rounded down, so that the printed figure gets no design either.
 - A reflux is printed with every digit that its column was designed for. A ratio is used as given. A
   multiple of the minimum is first rounded to four places, or to more if that would change it by over

@@ -8,6 +8,7 @@ pub type BadFile =
   | missing_column
   | repeated_column(Text)
   | bad_cell(line: Int, column: Text)
+  | swallowed_rows(line: Int)
 
 BadFile is Shown {
   fn text(self) -> Text {
@@ -16,6 +17,9 @@ BadFile is Shown {
       :missing_column => "the first line has to name the columns x and y"
       :repeated_column(column) => "two columns are named {column}"
       :bad_cell(line, column) => "line {line}: {column} must be a mole fraction from 0 to 1"
+      :swallowed_rows(line) =>
+        "line {line}: a quote may have swallowed rows; remove any ditto marks, "
+          + "and keep a cell that has a comma on one line"
     }
   }
 }
@@ -51,10 +55,21 @@ pub fn parse(file: [u8]) -> Curve {
 // Moves to the next row that has something in it. A spreadsheet saves a blank row as its commas.
 fn next_filled(edit rows: csv.Reader) -> Bool {
   while rows.next() {
+    if may_hide_rows(rows.row) { fail BadFile.swallowed_rows(rows.line) }
     if not rows.row.all(cell => cell.is_blank()) { return true }
   }
 
   false
+}
+
+// Two stray quotes, such as ditto marks, make one valid cell of all that lies between them.
+fn may_hide_rows(row: [Text]) -> Bool {
+  if not row.any(cell => cell.has(',')) { return false }
+  if row.any(cell => cell.has(',') and (cell.has('\n') or cell.has('\r'))) { return true }
+
+  // With several on a line, the line break and the commas can end up in different cells. Two whole
+  // rows may then make one that has just the right width.
+  row.join(",").lines().count(line => line.count(",") == row.size - 1) > 1
 }
 
 fn find_column(names: [Text], wanted: Str) -> Int {

@@ -643,6 +643,14 @@ test "ditto marks that would swallow rows are refused" with scenarios {
   })
 }
 
+test "ditto marks that would make one measurement of two are refused" with scenarios {
+  with_tool(() => {
+    // No one cell has a line break and a comma, and as CSV this has the mixture (0.4, 0.5).
+    write_file("curve.csv", "run,x,error,y,source\n\",0.2,\",0.4,\"\n\",0.5,\",0.7,\"\n")
+    expect run_command("curve.csv {job}") == swallowed("curve.csv", 2)
+  })
+}
+
 test "a cell with a line break and a comma is refused at the start of any row" with scenarios {
   with_tool(() => {
     for (text, line) in [
@@ -691,16 +699,30 @@ fn csv_line(x: Str, y: Str, others: [(Place, List<u8>)]) -> List<u8> {
   concat([cells.join(","), "\n"])
 }
 
-test "no other column changes the report, whatever it holds" (columns: List<OtherColumn>)
-    with scenarios {
+fn has_break_and_comma(cells: [(Place, List<u8>)]) -> Bool {
+  cells.any(((_, cell)) => cell.has(',') and cell.any(byte => byte is '\n' | '\r'))
+}
+
+test "no other column changes the report, unless a cell has a line break and a comma" (
+  columns: List<OtherColumn>,
+) with scenarios {
   others = columns.filter(column => column.name.trim().lower_ascii() is not ['x'] | ['y'])
   names = others.map(column => (column.place, column.name))
   cells = others.map(column => (column.place, column.cell))
   with_tool(() => {
     write_file("plain.csv", "x,y\n0.4,0.7\n")
-    write_file("wide.csv", concat([csv_line("x", "y", names), csv_line("0.4", "0.7", cells)]))
+    header = csv_line("x", "y", names)
+    write_file("wide.csv", concat([header, csv_line("0.4", "0.7", cells)]))
     plain = run_command("plain.csv {job} -r 3")
-    expect plain.exit_code == 0 and run_command("wide.csv {job} -r 3") == plain
+    due = if has_break_and_comma(names) {
+      swallowed("wide.csv", 1)
+    } else if has_break_and_comma(cells) {
+      swallowed("wide.csv", 1 + header.count(byte => byte == '\n'))
+    } else {
+      plain
+    }
+
+    expect plain.exit_code == 0 and run_command("wide.csv {job} -r 3") == due
   })
 }
 
