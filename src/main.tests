@@ -587,6 +587,13 @@ test "a wrong option is named" with scenarios {
   })
 }
 
+test "an efficiency that's given twice is refused" with scenarios {
+  with_tool(() => {
+    expect run_command("ethanol.csv {job} --efficiency 0.5 --efficiency 0.7")
+      == refusal(2, "--efficiency was given twice (see --help)")
+  })
+}
+
 test "a curve that can't be used is explained" with scenarios {
   with_tool(() => {
     write_file("percent.csv", "x,y\n40,70\n")
