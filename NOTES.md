@@ -29,6 +29,7 @@
 11. The column whose trays are printed never has more trays than my limit.
 12. A limit never changes a figure in the cost table.
 13. A quote in another column never loses or changes a measurement without the file being refused.
+14. No value that I give for an option is silently dropped.
 
 ## Other rules
 - Stepping starts at the reboiler, so the bottoms are exactly as asked, and the spare part of a tray

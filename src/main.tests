@@ -594,6 +594,30 @@ test "an efficiency that's given twice is refused" with scenarios {
   })
 }
 
+test "of the options in the help, only the feed and the reflux can be repeated" with scenarios {
+  with_tool(() => {
+    rows = run_command("--help").stdout.lines().filter(line => line.starts_with("  -"))
+    expect rows.size == 12
+    for row in rows {
+      names = row.words().map(word => word.trim_suffix(",")).filter(word => word[0] == '-')
+      long = names[names.size - 1]
+      if long is "--feed" | "--reflux" | "--help" { continue }
+
+      for first in names {
+        for second in names {
+          for twice in ["{first} 1 {second} 1", "{first} 1 -r 2 {long}=0.5"] {
+            expect run_command("ethanol.csv {twice} {job}")
+              == refusal(2, "{long} was given twice (see --help)")
+          }
+        }
+      }
+    }
+
+    mixed = "-f 60,0.15 --feed 40,0.5,0 -d 0.75 -b 0.02 --reflux 0.5 -r 1.5x -r 3 -r 3"
+    expect run_command("ethanol.csv {mixed}") == CommandResult { stdout: two_feeds_report }
+  })
+}
+
 test "a curve that can't be used is explained" with scenarios {
   with_tool(() => {
     write_file("percent.csv", "x,y\n40,70\n")
