@@ -345,6 +345,17 @@ test "the report says what sets the minimum reflux" with scenarios {
   })
 }
 
+test "a cold trace feed's minimum doesn't move as the feed gets leaner" with scenarios {
+  with_tool(() => {
+    // The q-line meets the curve at (0.1031, 0.4466), so the minimum is 0.0534 / 0.3435.
+    for decades in [8, 13, 14, 20, 300] {
+      command = "ethanol.csv -f 100,1e-{decades},1.3 -d 0.5 -b 1e-{decades + 1} -r 0.154"
+      expect run_command(command).stderr
+        .contains("(at or below the minimum); the minimum reflux is 0.1553;")
+    }
+  })
+}
+
 test "a minimum of 0 isn't divided by, however it was rounded" with scenarios {
   with_tool(() => {
     // The feed brings 50 kmol/h of vapor, which is just the distillate.
