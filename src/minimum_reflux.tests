@@ -1,5 +1,7 @@
 import ./feed { Feed }
-import ./samples { HardJob, Job, Percent, curve_of, ethanol_water, ideal_curve, least_lift }
+import ./samples {
+  HardJob, Job, Percent, TraceJob, curve_of, ethanol_water, ideal_curve, least_lift, model_carried,
+}
 
 fn ideal_minimum(feeds: [Feed], distillate: F64, bottoms: F64) -> Minimum {
   find(Separation(ideal_curve(2.5), feeds, distillate, bottoms))
@@ -72,27 +74,19 @@ test "a pinch that's lost in rounding is refused, and not overlooked" {
 }
 
 // The model: how far the curve is above the lowest operating line at this liquid, over every choice
-// of feeds above. It balances from the nearer product, so that a trace of impurity isn't rounded
-// away.
+// of feeds above.
 fn clearance(separation: Separation, reflux: F64, liquid: F64) -> F64 {
-  (top, bottom) = (separation.distillate, separation.bottoms)
   lift = separation.curve.vapor_over(liquid) - liquid
   var most = -F64.infinity()
   for choice in 0..(1 << separation.feeds.size) {
-    var up = (reflux + 1.0) * top.flow
-    var by_top = top.flow * (top.fraction - liquid)
-    var by_bottom = bottom.flow * (liquid - bottom.fraction)
+    var up = (reflux + 1.0) * separation.distillate.flow
     for at, feed in separation.feeds {
-      if ((choice >> at) & 1) == 0 {
-        by_bottom += feed.flow * (feed.fraction - liquid)
-      } else {
-        up -= (1.0 - feed.q) * feed.flow
-        by_top -= feed.flow * (feed.fraction - liquid)
-      }
+      if ((choice >> at) & 1) == 1 { up -= (1.0 - feed.q) * feed.flow }
     }
 
-    carried = if top.fraction - liquid < liquid - bottom.fraction { by_top } else { by_bottom }
-    if up > 0.0 { most = max(most, lift - carried / up) }
+    if up > 0.0 {
+      most = max(most, lift - model_carried(separation, choice, liquid) / up)
+    }
   }
 
   most
@@ -107,7 +101,15 @@ fn check_minimum(separation: Separation, blur: F64) {
   // A pinch next to a product is far narrower than the even steps.
   even = List.filled_by(1001, step => low + (high - low) * F64(step) / 1000.0)
   gaps = List.filled_by(400, step => (high - low) * 0.93.powi(step + 1))
-  for liquid in even + gaps.map(gap => low + gap) + gaps.map(gap => high - gap) {
+  var liquids = even + gaps.map(gap => low + gap) + gaps.map(gap => high - gap)
+
+  // So is the stretch that a minimum that's slightly low would cut off.
+  if minimum.limit is :pinch(point) {
+    near = gaps.flat_map(gap => [point.liquid - gap, point.liquid + gap])
+    liquids.append(near.filter(liquid => low < liquid < high))
+  }
+
+  for liquid in liquids {
     expect clearance(separation, minimum.ratio + margin, liquid) > -blur * liquid
   }
 
@@ -131,4 +133,9 @@ test "the minimum is the real one near an azeotrope and at high purity" (job: Ha
   check_minimum(separation, 2.0 * F64.epsilon()) catch :beyond_precision {
     expect least_lift(separation) < 3e-15
   }
+}
+
+test "the minimum is the real one, however lean or cold the feeds are" (job: TraceJob) {
+  // A cliff rises by up to a billion times the liquid's last digit.
+  check_minimum(job.separation(), if job.mixture is :cliff(_) { 1e-6 } else { 1e-13 })
 }

@@ -116,6 +116,77 @@ fn Job.between(self, top: End, bottom: End) -> Separation {
   Separation(curve, feeds, distillate, bottoms)
 }
 
+// A job whose bottoms have only a trace of the liquid that's recovered, as do most of its feeds. So
+// the distillate may be smaller than the last digit of a feed's flow.
+pub data TraceJob {
+  mixture: Mixture,
+  decades: TraceDecades,
+  distillate: Percent,
+  first_feed: TraceFeed,
+  more_feeds: (TraceFeed?, TraceFeed?),
+}
+
+pub type Mixture = ethanol | ideal(volatility: Volatility) | cliff(decades: Decades)
+pub type Volatility = Int where 2 <= it <= 30
+pub type TraceDecades = Int where 4 <= it <= 40
+
+// A feed that isn't a trace has next to no flow, so that the distillate stays small.
+pub data TraceFeed { is_trace: Bool, flow: Decades, place: Percent, chill: Chill }
+
+// Few choices, so that feeds often share one.
+pub table Chill | q: F64 {
+  cold          | 1.4
+  cool          | 1.15
+  colder        | 2.3
+  coldest       | 10.0
+  boiling       | 1.0
+  vapor         | 0.0
+}
+
+fn Mixture.curve(self) -> Curve {
+  match self {
+    :ethanol => ethanol_water()
+    :ideal(volatility) => ideal_curve(F64(volatility))
+
+    // The cold feeds' q-lines meet this one where it's all but vertical.
+    :cliff(decades) => {
+      edge = 0.1 + 0.01 / 10.0.powi(decades)
+      curve_of([(0.05, 0.08), (0.1, 0.15), (edge, 0.8), (0.5, 0.9)])
+    }
+  }
+}
+
+pub fn TraceJob.separation(self) -> Separation {
+  (distillate, bottoms) = (0.4 + F64(@distillate) / 220.0, 1.0 / 10.0.powi(@decades))
+  samples = [some(@first_feed), @more_feeds.0, @more_feeds.1].filter_map(it => it)
+  feeds = samples.map(sample => {
+    (scale, place) = (10.0.powi(sample.flow), F64(sample.place))
+    if sample.is_trace {
+      Feed { flow: 100.0 * scale, fraction: bottoms * (1.0 + place), q: sample.chill.q }
+    } else {
+      Feed { flow: 1e-9 * scale, fraction: distillate * place / 100.0, q: sample.chill.q }
+    }
+  })
+
+  Separation(@mixture.curve(), feeds, distillate, bottoms)
+}
+
+// The net flow of the recovered liquid up a section, less what it would be at this composition. The
+// bits of `above` are the feeds that enter higher up. It balances from the product whose terms are
+// smaller, so that neither a trace of impurity nor a small distillate is rounded away.
+pub fn model_carried(separation: Separation, above: Int, fraction: F64) -> F64 {
+  (top, bottom) = (separation.distillate, separation.bottoms)
+  var by_top: List<F64> = [top.flow * (top.fraction - fraction)]
+  var by_bottom: List<F64> = [bottom.flow * (fraction - bottom.fraction)]
+  for at, feed in separation.feeds {
+    term = feed.flow * (feed.fraction - fraction)
+    if ((above >> at) & 1) == 0 { by_bottom.push(term) } else { by_top.push(-term) }
+  }
+
+  is_top = by_top.sum(term => term.abs()) < by_bottom.sum(term => term.abs())
+  if is_top { by_top.sum() } else { by_bottom.sum() }
+}
+
 // How much richer a product's vapor is than the product, as a share of it, at the worse end.
 pub fn least_lift(separation: Separation) -> F64 {
   (low, high) = (separation.bottoms.fraction, separation.distillate.fraction)
