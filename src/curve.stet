@@ -9,11 +9,17 @@ import ./cubic { Cubic, bisect }
 // The fit's slope can be three times a chord's, and mustn't overflow.
 const steepest_chord = F64.max_value() / 4.0
 
+// Rounding moves a composition that's worked out from the curve by less than this share of it.
+const blur_share = 1e-14
+
 // A mole fraction of the liquid that's recovered at the top of the column.
 pub type Fraction = F64 where 0.0 <= it <= 1.0, "must be a mole fraction from 0 to 1"
 
 // A liquid, and the vapor that boils off it.
 pub data Point { liquid: Fraction, vapor: Fraction }
+
+// How far rounding may have moved a point's liquid and its vapor.
+pub data Blur { liquid: F64, vapor: F64 }
 
 // The curve between two neighboring points. `vapor` is a cubic in t, which goes from 0 to 1.
 pub data Segment { start: Point, end: Point, vapor: Cubic }
@@ -143,6 +149,12 @@ pub fn Curve.vapor_over(self, liquid: Fraction) -> Fraction {
 
 pub fn Curve.point_at(self, liquid: Fraction) -> Point {
   Point { liquid, vapor: @vapor_over(liquid) }
+}
+
+// Where the curve is steep, the liquid's last digit moves the vapor by far more than its own.
+pub fn Curve.blur_at(self, point: Point) -> Blur {
+  drop = point.vapor - @vapor_over(point.liquid * (1.0 - blur_share))
+  Blur { liquid: blur_share * point.liquid, vapor: blur_share * point.vapor + drop.abs() }
 }
 
 // The segment's liquid, as a cubic in the same t as its vapor.

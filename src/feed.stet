@@ -1,5 +1,5 @@
 // A stream that enters the column.
-import ./curve { Fraction, Point }
+import ./curve { Blur, Fraction, Point }
 
 // These ranges are far wider than any plant's, and keep the balances within a float's precision.
 pub type Flow = F64 where 1e-9 <= it <= 1e12
@@ -28,10 +28,21 @@ pub Feed is FromText {
   }
 }
 
+// The lever rule: how much of the feed leaves as a product of this purity.
+pub fn Feed.flow_to(self, purity: F64, other: F64) -> F64 {
+  @flow * ((@fraction - other) / (purity - other))
+}
+
 // How much richer the feed is than its own share of this liquid and vapor. It's 0 on the feed's
 // q-line. The feed belongs above the places in the column where it's positive.
 pub fn Feed.surplus(self, point: Point) -> F64 {
   @fraction - @q * point.liquid - (1.0 - @q) * point.vapor
+}
+
+// The most surplus that rounding can leave at a point on the q-line. The feed's own composition is
+// no guide to it, as a lean feed's q-line may meet the curve at a rich mixture.
+pub fn Feed.surplus_error(self, blur: Blur) -> F64 {
+  @q.abs() * blur.liquid + (1.0 - @q).abs() * blur.vapor
 }
 
 expect Feed.read("100,0.4") == Feed { flow: 100.0, fraction: 0.4, q: 1.0 }

@@ -48,8 +48,12 @@ fn Minimum.raise_to(edit self, ratio: F64, limit: Limit) {
 }
 
 // The section whose operating line is furthest below this point, whatever the reflux.
+//
+// On a feed's q-line, the lines on its two sides meet. The upper one is taken, since under a cold,
+// lean feed the reflux barely moves the lower one, and can't be worked back from it.
 fn best_section(separation: Separation, point: Point) -> Section {
-  Section(separation, separation.feeds.map(feed => feed.surplus(point) > 0.0))
+  blur = separation.curve.blur_at(point)
+  Section(separation, separation.feeds.map(feed => feed.surplus(point) > feed.surplus_error(blur)))
 }
 
 fn possible_pinches(separation: Separation) -> List<F64> {
@@ -77,7 +81,7 @@ fn peaks_in(separation: Separation, segment: Segment) -> List<F64> {
   for at in 1..corners.size {
     middle = separation.curve.point_at(segment.liquid_at((corners[at - 1] + corners[at]) / 2.0))
     section = best_section(separation, middle)
-    carried = Cubic { c0: section.net_light }.plus(liquid, -section.net_flow)
+    carried = Cubic { c0: section.net_light() }.plus(liquid, -section.net_flow())
     tangents.append(quotient_slope(carried, lift).roots(corners[at - 1], corners[at]))
   }
 

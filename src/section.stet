@@ -2,41 +2,44 @@
 // constant, so its flows are the same between any two of its trays.
 import ./curve { Point }
 import ./feed { Feed }
-import ./separation { Separation }
+import ./separation { Separation, Stream }
 
 pub type Section {
-  pub readonly net_flow: F64,   // The vapor going up, less the liquid coming down.
-  pub readonly net_light: F64,  // The same, counting just the liquid that's recovered at the top.
+  rising: Stream,   // What the feeds below the section send to the distillate.
+  falling: Stream,  // What the feeds above it send to the bottoms.
   distillate_flow: F64,
   vapor_fed_above: F64,
 }
 
 // `is_above` says of each feed whether it enters above the section.
 pub fn Section.new(separation: Separation, is_above: [Bool]) -> Section {
-  (distillate, bottoms) = (separation.distillate, separation.bottoms)
+  (top, bottom) = (separation.distillate.fraction, separation.bottoms.fraction)
   var section = Section {
-    net_flow: -bottoms.flow,
-    net_light: -bottoms.flow * bottoms.fraction,
-    distillate_flow: distillate.flow,
+    rising: Stream { flow: 0.0, fraction: top },
+    falling: Stream { flow: 0.0, fraction: bottom },
+    distillate_flow: separation.distillate.flow,
     vapor_fed_above: 0.0,
   }
 
+  // Taking whole feeds from a product's flow would lose a small distillate to rounding.
   for at, feed in separation.feeds {
     if is_above[at] {
+      section.falling.flow += feed.flow_to(bottom, other: top)
       section.vapor_fed_above += (1.0 - feed.q) * feed.flow
     } else {
-      section.net_flow += feed.flow
-      section.net_light += feed.flow * feed.fraction
+      section.rising.flow += feed.flow_to(top, other: bottom)
     }
   }
 
-  // Summing from the bottom would lose a small distillate to rounding.
-  if not is_above.has(true) {
-    section.net_flow = distillate.flow
-    section.net_light = distillate.flow * distillate.fraction
-  }
-
   section
+}
+
+// The vapor going up, less the liquid coming down.
+pub fn Section.net_flow(self) -> F64 { @rising.flow - @falling.flow }
+
+// The same, counting just the liquid that's recovered at the top.
+pub fn Section.net_light(self) -> F64 {
+  @rising.flow * @rising.fraction - @falling.flow * @falling.fraction
 }
 
 // The section between the lowest feed and the reboiler.
@@ -48,18 +51,18 @@ pub fn Section.vapor_flow(self, reflux: F64) -> F64 {
   (reflux + 1.0) * @distillate_flow - @vapor_fed_above
 }
 
-fn Section.liquid_flow(self, reflux: F64) -> F64 { @vapor_flow(reflux) - @net_flow }
+fn Section.liquid_flow(self, reflux: F64) -> F64 { @vapor_flow(reflux) - @net_flow() }
 
 // The operating line: the liquid that comes down past this vapor on its way up.
 pub fn Section.liquid_passing(self, vapor: F64, reflux: F64) -> F64 {
-  vapor - (@net_light - @net_flow * vapor) / @liquid_flow(reflux)
+  vapor - (@net_light() - @net_flow() * vapor) / @liquid_flow(reflux)
 }
 
 // The vapor at which the operating line climbs through the feed's q-line, or none if it leads away.
 pub fn Section.vapor_at_q_line(self, feed: Feed, reflux: F64) -> F64? {
   weight = feed.q / @liquid_flow(reflux)
-  approach = 1.0 + weight * @net_flow
-  if approach > 0.0 { (feed.fraction + weight * @net_light) / approach } else { none }
+  approach = 1.0 + weight * @net_flow()
+  if approach > 0.0 { (feed.fraction + weight * @net_light()) / approach } else { none }
 }
 
 // The reflux ratio at which this much vapor rises through the section.
@@ -69,5 +72,5 @@ pub fn Section.reflux_for(self, vapor_flow: F64) -> F64 {
 
 // The reflux ratio at which the section's operating line goes through this point.
 pub fn Section.reflux_through(self, point: Point) -> F64 {
-  @reflux_for((@net_light - @net_flow * point.liquid) / (point.vapor - point.liquid))
+  @reflux_for((@net_light() - @net_flow() * point.liquid) / (point.vapor - point.liquid))
 }

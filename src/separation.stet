@@ -163,10 +163,8 @@ pub fn Separation.new(
     fail Impossible.not_volatile(feeds[0].fraction)
   }
 
-  // The lever rule splits each feed between the products.
-  span = distillate - bottoms
-  top_flow = feeds.sum(feed => feed.flow * ((feed.fraction - bottoms) / span))
-  bottom_flow = feeds.sum(feed => feed.flow * ((distillate - feed.fraction) / span))
+  top_flow = feeds.sum(feed => feed.flow_to(distillate, other: bottoms))
+  bottom_flow = feeds.sum(feed => feed.flow_to(bottoms, other: distillate))
   Separation {
     curve,
     feeds,
