@@ -356,6 +356,27 @@ test "a cold trace feed's minimum doesn't move as the feed gets leaner" with sce
   })
 }
 
+test "a cold trace feed enters the tray that makes the shortest column" with scenarios {
+  with_tool(() => {
+    for (options, trays, feed_tray) in [
+      ("-f 100,1e-12,1.4 -b 1e-13 --efficiency 0.7 -r 0.04212", 44, 3),
+      ("-f 100,1e-12,1.4 -b 1e-13 --efficiency 0.7,0.69 -r 0.04212", 44, 3),
+      ("-f 100,1e-9,1.15 -b 1e-10 -r 1.31302947", 104, 9),
+      ("-f 100,1e-12,1.4 -b 1e-13 --efficiency 0.5 -r 0.041504", 62, 4),
+      ("-f 100,1e-20,1.4 -b 1e-21 -r 0.05", 47, 2),
+      ("-f 100,2e-21,1.4 -f 100,1e-20,1.4 -b 1e-21 -r 0.05", 47, 2),
+    ] {
+      command = "ethanol.csv -d 0.5 {options}"
+      fed = run_command(command).stdout.lines().filter(line => line.contains("<- feed"))
+      expect fed.map(line => line.trim().cut(' ').0.to_int()) == [some(feed_tray)]
+
+      refused = run_command("{command} --max-trays {trays - 1}")
+      expect refused.exit_code == 1 and refused.stdout == ""
+      expect refused.stderr.contains("needs {trays} trays")
+    }
+  })
+}
+
 test "a minimum of 0 isn't divided by, however it was rounded" with scenarios {
   with_tool(() => {
     // The feed brings 50 kmol/h of vapor, which is just the distillate.
