@@ -1,7 +1,7 @@
 import ./feed { Feed }
 import ./samples {
-  HardJob, Hundredths, Job, Percent, curve_of, efficiency_of, ethanol_water, ideal_curve,
-  ideal_vapor, least_lift,
+  Decades, HardJob, Hundredths, Job, Percent, TraceJob, curve_of, efficiency_of, ethanol_water,
+  ideal_curve, ideal_vapor, least_lift, model_carried,
 }
 
 fn ideal_column(feeds: [Feed], distillate: F64, bottoms: F64) -> Column {
@@ -164,25 +164,21 @@ test "a column that's built and run as designed makes both purities, and one tra
 }
 
 // The model: the liquid that passes this vapor, when the feeds in the bits of `above` enter higher
-// up. It's none if a flow would be negative. It balances from the nearer product, so that a trace
-// of impurity isn't rounded away.
+// up. It's none if a flow would be negative.
 fn model_liquid(separation: Separation, reflux: F64, above: Int, vapor: F64) -> F64? {
-  (top, bottom) = (separation.distillate, separation.bottoms)
-  var down = reflux * top.flow, up = down + top.flow
-  var by_top = top.flow * (top.fraction - vapor)
-  var by_bottom = bottom.flow * (vapor - bottom.fraction)
+  var down = reflux * separation.distillate.flow, up = down + separation.distillate.flow
   for at, feed in separation.feeds {
-    if ((above >> at) & 1) == 0 {
-      by_bottom += feed.flow * (feed.fraction - vapor)
-    } else {
+    if ((above >> at) & 1) == 1 {
       down += feed.q * feed.flow
       up -= (1.0 - feed.q) * feed.flow
-      by_top -= feed.flow * (feed.fraction - vapor)
     }
   }
 
-  carried = if top.fraction - vapor < vapor - bottom.fraction { by_top } else { by_bottom }
-  if down > 0.0 and up > 0.0 { vapor - carried / down } else { none }
+  if down > 0.0 and up > 0.0 {
+    vapor - model_carried(separation, above, vapor) / down
+  } else {
+    none
+  }
 }
 
 // The model of a tray's vapor, when the feeds in the bits of `above` enter that tray or a higher
@@ -305,6 +301,26 @@ test "the feed trays are the best near an azeotrope and at high purity" (
   start = separation.curve.point_at(separation.bottoms.fraction)
   drift = 1e-13 * start.liquid / (start.vapor - start.liquid)
   check_design(separation, excess, each(ideal, efficiency_of(top, bottom)), drift)
+}
+
+test "no other feed trays save a tray, however lean or cold the feeds are" (
+  job: TraceJob,
+  closeness: Decades,
+  efficiencies: (Hundredths, Hundredths)?,
+) {
+  column = Column(job.separation())
+  reflux = column.minimum.ratio + (1.0 + column.minimum.ratio) / 10.0.powi(closeness)
+  efficiency = efficiencies.map(((top, bottom)) => efficiency_of(top, each(top, bottom))) else ideal
+  (separation, purity) = (column.separation, column.separation.distillate.fraction)
+  design = column.design(reflux, efficiency, max_trays: 500) catch reason {
+    expect reason == :too_many_trays(500)
+    expect best_vapor(separation, reflux, efficiency, 500) < purity
+    return
+  }
+
+  count = design.trays.size
+  expect best_vapor(separation, reflux, efficiency, count - 1) < purity
+  expect best_vapor(separation, reflux, efficiency, count) >= purity
 }
 
 test "the better section is stretched past where the operating lines cross" {

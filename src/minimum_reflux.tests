@@ -136,6 +136,7 @@ test "the minimum is the real one near an azeotrope and at high purity" (job: Ha
 }
 
 test "the minimum is the real one, however lean or cold the feeds are" (job: TraceJob) {
-  // A cliff rises by up to a billion times the liquid's last digit.
-  check_minimum(job.separation(), if job.mixture is :cliff(_) { 1e-6 } else { 1e-13 })
+  // Of two q-lines that are within rounding of each other, the pinch may be given on either. And a
+  // cliff rises by up to a billion times the liquid's last digit.
+  check_minimum(job.separation(), if job.mixture is :cliff(_) { 1e-6 } else { 1e-12 })
 }

@@ -172,19 +172,28 @@ pub fn TraceJob.separation(self) -> Separation {
 }
 
 // The net flow of the recovered liquid up a section, less what it would be at this composition. The
-// bits of `above` are the feeds that enter higher up. It balances from the product whose terms are
-// smaller, so that neither a trace of impurity nor a small distillate is rounded away.
+// bits of `above` are the feeds that enter higher up.
 pub fn model_carried(separation: Separation, above: Int, fraction: F64) -> F64 {
   (top, bottom) = (separation.distillate, separation.bottoms)
-  var by_top: List<F64> = [top.flow * (top.fraction - fraction)]
-  var by_bottom: List<F64> = [bottom.flow * (fraction - bottom.fraction)]
+  (to_top, to_bottom) = (top.fraction - fraction, fraction - bottom.fraction)
+  var by_top: List<F64> = [top.flow * to_top], by_bottom: List<F64> = [bottom.flow * to_bottom]
+  var by_feeds = 0.0
   for at, feed in separation.feeds {
-    term = feed.flow * (feed.fraction - fraction)
-    if ((above >> at) & 1) == 0 { by_bottom.push(term) } else { by_top.push(-term) }
+    if ((above >> at) & 1) == 0 {
+      by_bottom.push(feed.flow * (feed.fraction - fraction))
+      by_feeds += feed.flow * (feed.fraction - bottom.fraction) * to_top
+    } else {
+      by_top.push(feed.flow * (fraction - feed.fraction))
+      by_feeds += feed.flow * (top.fraction - feed.fraction) * to_bottom
+    }
   }
 
-  is_top = by_top.sum(term => term.abs()) < by_bottom.sum(term => term.abs())
-  if is_top { by_top.sum() } else { by_bottom.sum() }
+  // A balance around either product will do, unless its terms all but cancel.
+  for terms in [by_top, by_bottom] {
+    if terms.sum(term => term.abs()) < 10.0 * terms.sum().abs() { return terms.sum() }
+  }
+
+  by_feeds / (top.fraction - bottom.fraction)
 }
 
 // How much richer a product's vapor is than the product, as a share of it, at the worse end.
