@@ -13,7 +13,8 @@
 ## Rules that must always hold
 1. A column that's built as printed, from trays of the printed efficiencies or else ideal ones, gives
    the purities that I asked for. The tray count is a whole number, rounded up and never down.
-2. Each feed enters exactly one tray, real or ideal, and no other choice of feed trays would save one.
+2. Each feed enters exactly one tray, real or ideal, and no other choice of feed trays would save one,
+   however lean or cold a feed is.
 3. A purity at or beyond an azeotrope is refused, and I'm told the azeotrope's composition.
 4. Reflux at or below the minimum gets no design, and the minimum is the real one, wherever on the
    curve the pinch is.

@@ -301,25 +301,38 @@ fn step_or_stay(
 
 // For each feed, the vapor composition at which the operating lines on its two sides cross. Above
 // that, the line that has the feed below it makes the longer step. The feeds' order depends on the
-// reflux when their q-lines cross, so this follows the lines up to see which comes next.
+// reflux when their q-lines cross, so this follows the lines down to see which comes next.
 fn entry_vapors(separation: Separation, reflux: F64) -> List<F64> {
   claim never fails NoDesign.too_little_reflux
 
   feeds = separation.feeds
-  var entries = List.filled(feeds.size, 0.0), is_above = List.filled(feeds.size, true)
+  var entries = List.filled(feeds.size, 0.0), is_above = List.filled(feeds.size, false)
+
+  // How fast the operating line closes on each q-line: the liquid flow, plus q times the net flow.
+  // Under a cold, lean feed those two all but cancel, so it's summed from the top instead.
+  var approaches = feeds.map(feed => (reflux + feed.q) * separation.distillate.flow)
+  var ceiling = F64.infinity()
   for _ in feeds {
     section = Section(separation, is_above)
-    var next: Int? = none, lowest = F64.infinity()
+    var next: Int? = none, highest = -F64.infinity()
     for at, feed in feeds {
-      if is_above[at] and section.vapor_at_q_line(feed, reflux) is some(vapor) and vapor < lowest {
+      if is_above[at] or approaches[at] <= 0.0 { continue }
+      vapor = feed.fraction + feed.q * (section.carried_past(feed.fraction) / approaches[at])
+      if vapor > highest {
         next = at
-        lowest = vapor
+        highest = vapor
       }
     }
 
     entering = next else fail NoDesign.beyond_precision
-    entries[entering] = lowest
-    is_above[entering] = false
+
+    // Rounding can swap two feeds whose q-lines all but coincide. They then enter together.
+    ceiling = min(ceiling, highest)
+    entries[entering] = ceiling
+    is_above[entering] = true
+    for at, feed in feeds {
+      approaches[at] += (feeds[entering].q - feed.q) * feeds[entering].flow
+    }
   }
 
   entries

@@ -1,7 +1,6 @@
 // The material balance over a stretch of the column that no feed enters. Molar overflow is
 // constant, so its flows are the same between any two of its trays.
 import ./curve { Point }
-import ./feed { Feed }
 import ./separation { Separation, Stream }
 
 pub type Section {
@@ -58,11 +57,9 @@ pub fn Section.liquid_passing(self, vapor: F64, reflux: F64) -> F64 {
   vapor - (@net_light() - @net_flow() * vapor) / @liquid_flow(reflux)
 }
 
-// The vapor at which the operating line climbs through the feed's q-line, or none if it leads away.
-pub fn Section.vapor_at_q_line(self, feed: Feed, reflux: F64) -> F64? {
-  weight = feed.q / @liquid_flow(reflux)
-  approach = 1.0 + weight * @net_flow()
-  if approach > 0.0 { (feed.fraction + weight * @net_light()) / approach } else { none }
+// How much more of the recovered liquid goes up than if the net flow had this composition.
+pub fn Section.carried_past(self, fraction: F64) -> F64 {
+  @rising.flow * (@rising.fraction - fraction) + @falling.flow * (fraction - @falling.fraction)
 }
 
 // The reflux ratio at which this much vapor rises through the section.
