@@ -345,6 +345,20 @@ test "the report says what sets the minimum reflux" with scenarios {
   })
 }
 
+test "a pinch is named for the feed that makes it, however lean or rich that is" with scenarios {
+  with_tool(() => {
+    for feed in ["2e-8", "1e-8"] {
+      expect run_command("ethanol.csv -f 100,{feed},1.2 -d 0.5 -b 1e-10").stdout
+        .contains("0.5244, pinched by feed 1 at x = 0.0580, y = 0.3479\n")
+    }
+
+    write_file("curve.csv", "x,y\n0.2,0.4\n0.5,0.7\n0.8,0.9\n")
+    feeds = "-f 1,0.9999999995 -f 100,0.9999999991"
+    expect run_command("curve.csv {feeds} -d 0.99999999999 -b 0.2").stdout
+      .contains("pinched by feed 2 at x = 0.999999999100,")
+  })
+}
+
 test "a cold trace feed's minimum doesn't move as the feed gets leaner" with scenarios {
   with_tool(() => {
     // The q-line meets the curve at (0.1031, 0.4466), so the minimum is 0.0534 / 0.3435.
