@@ -4,7 +4,7 @@ import ./curve { Curve }
 import ./efficiency { ideal }
 import ./feed { Feed }
 import ./samples {
-  Decades, HardJob, Hundredths, Job, Percent, efficiency_of, ethanol_water, least_lift,
+  Decades, HardJob, Hundredths, Job, Percent, TraceJob, efficiency_of, ethanol_water, least_lift,
   rough_points,
 }
 
@@ -411,6 +411,30 @@ test "a report's azeotropes and last measurements are on the right sides of its 
     if line.contains("no mixture above") { expect figures(line, "Warning")[0] < high }
     if line.contains("no mixture below") { expect figures(line, "Warning")[0] > low }
   }
+}
+
+// Whether the feed's q-line meets the curve within a trillionth of this liquid.
+fn meets_curve_at(feed: Feed, curve: Curve, liquid: F64) -> Bool {
+  mixes = [liquid * (1.0 - 1e-12), liquid, liquid * (1.0 + 1e-12)].map(
+    near => feed.q * near + (1.0 - feed.q) * curve.vapor_over(near)
+  )
+  mixes.any(mix => mix <= feed.fraction) and mixes.any(mix => mix >= feed.fraction)
+}
+
+fn check_pinch_name(separation: Separation) {
+  column = Column(separation) catch :beyond_precision { return }
+  :pinch(point) = column.minimum.limit else return
+  are_met = separation.feeds.map(feed => meets_curve_at(feed, separation.curve, point.liquid))
+  report = summary(column, [], none, none)
+  expect report.contains("a tangent pinch") == not are_met.has(true)
+  if report.cut_text("pinched by feed ").1 is some(rest) {
+    expect are_met[whole_number(rest.cut(' ').0) - 1]
+  }
+}
+
+test "a pinch is a feed's just when it's on that feed's q-line" (lean: TraceJob, hard: HardJob) {
+  check_pinch_name(lean.separation())
+  check_pinch_name(hard.separation())
 }
 
 test "whatever gives the minimum warns of each purity outside the measurements" (job: Job) {
