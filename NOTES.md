@@ -68,6 +68,8 @@
   of the right width whose x and y are both blank. Tabs and no-break spaces are blank too. Skipped rows
   count in line numbers. A row with only one of x and y, or a stray quote, is refused.
 - In a quoted cell, a lone CR counts as a line break too.
+- A pinch is named for the first feed whose q-line goes through it, to within rounding (about 1e-14 of
+  the compositions there). If none does, it's a tangent pinch.
 - The minimum reflux is printed rounded down, so that the printed figure gets no design either.
 - A reflux is printed with every digit that its column was designed for. A ratio is used as given. A
   multiple of the minimum is first rounded to four places, or to more if that would change it by over

@@ -111,7 +111,9 @@ fn limit_text(separation: Separation, minimum: Minimum) -> Text {
     :no_boilup => "where the reboiler would make no vapor"
     :pinch(point) => {
       place = "x = {fraction_text(point.liquid)}, y = {fraction_text(point.vapor)}"
-      feed = separation.feeds.find_where(feed => feed.surplus(point).abs() <= 1e-9 * feed.fraction)
+      blur = separation.curve.blur_at(point)
+      feed =
+        separation.feeds.find_where(feed => feed.surplus(point).abs() <= feed.surplus_error(blur))
       if feed is some(at) {
         "pinched by feed {at + 1} at {place}"
       } else {
