@@ -20,6 +20,8 @@ const limit_ideal_report: Str = embed "../test/limit-ideal.out"
 const limit_real_report: Str = embed "../test/limit-real.out"
 const limit_warnings_report: Str = embed "../test/limit-warnings.out"
 const limit_ethanol_report: Str = embed "../test/limit-ethanol.out"
+const limit_dearer_report: Str = embed "../test/limit-dearer.out"
+const small_totals_report: Str = embed "../test/small-totals.out"
 const quoted_notes_report: Str = embed "../test/quoted-notes.out"
 const high_boiling = "x,y\n0.2,0.15\n0.35,0.35\n0.6,0.7\n"
 const job = "--feed 100,0.3 --distillate 0.8 --bottoms 0.02"
@@ -157,6 +159,7 @@ test "the whole report, with a tray limit" with scenarios {
     write_file("curve.csv", "x,y\n0.2,0.4\n0.5,0.7\n0.8,0.9\n")
     for (options, report) in [
       ("-f 100,0.5 -d 0.8 -b 0.2 --max-trays 7", limit_ideal_report),
+      ("-f 100,0.5 -d 0.8 -b 0.2 -r 0.6 -r 0.75 -r 1 --max-trays 5", limit_dearer_report),
       (
         "-f 20,0.5 -d 0.8 -b 0.2 -r 0.4 -r 0.6 -r 0.8 -r 1 --efficiency 0.5 --max-trays 9",
         limit_real_report,
@@ -282,6 +285,41 @@ test "no higher reflux is suggested for a column of one tray" with scenarios {
   with_tool(() => {
     report = run_command("ethanol.csv -f 1,0.3 -d 0.5 -b 0.03 -r 0.1 -r 1").stdout
     expect report.contains("At reflux 1.0000, 1 ideal tray ") and not report.contains(hint)
+  })
+}
+
+const blurred = "Totals this small are blurred by rounding, so give the prices in a smaller unit."
+
+test "prices in a large unit get a warning, after any hint" with scenarios {
+  with_tool(() => {
+    millions = "--tray-price 0.005 --heating-price 0.00001 --cooling-price 0.0000005"
+    expect run_command("ethanol.csv {job} {millions}").stdout
+      .contains(" 0\n{blurred}\n\nAt reflux 1.0749, 73 ideal trays")
+
+    write_file("curve.csv", "x,y\n0.2,0.4\n0.5,0.7\n0.8,0.9\n")
+    prices = "--tray-price 1 --heating-price 0.002 --cooling-price 0.0001"
+    expect run_command("curve.csv -f 100,0.5 -d 0.8 -b 0.2 -r 0.51 -r 0.6 {prices}")
+      == CommandResult { stdout: small_totals_report }
+  })
+}
+
+test "that warning takes two designs, of any height, and a picked total under 100" with scenarios {
+  with_tool(() => {
+    // These refluxes take 7 trays at 0.6, and 5 at 1.
+    write_file("curve.csv", "x,y\n0.2,0.4\n0.5,0.7\n0.8,0.9\n")
+    command = "curve.csv -f 100,0.5 -d 0.8 -b 0.2 --cooling-price 0"
+    for (options, is_due) in [
+      ("-r 0.6 -r 1 --heating-price 0 --tray-price 19.8", true),
+      ("-r 0.6 -r 1 --heating-price 0 --tray-price 19.95", false),
+      ("-r 0.6 -r 1 --heating-price 0 --tray-price 1 --max-trays 5", true),
+      ("-r 0.4 -r 1 -r 1.0 --heating-price 0 --tray-price 1", false),
+      ("-r 0.6 -r 1 --heating-price 0.003 --tray-price 0 --max-trays 5", true),
+      ("-r 0.6 -r 1 --heating-price 0.004 --tray-price 0", true),
+      ("-r 0.6 -r 1 --heating-price 0.004 --tray-price 0 --max-trays 5", false),
+    ] {
+      outcome = run_command("{command} {options}")
+      expect outcome.exit_code == 0 and outcome.stdout.contains(blurred) == is_due
+    }
   })
 }
 
