@@ -17,6 +17,7 @@ const rates = Rates {
 }
 
 const hint = "The cheapest is the highest reflux priced, so a higher one may cost less."
+const blurred = "Totals this small are blurred by rounding, so give the prices in a smaller unit."
 
 // The report, or the message if no choice has a design.
 fn printed(
@@ -362,6 +363,48 @@ test "a limit only marks the cost table, and picks the lowest total that fits" (
     expect report == "{with_limit(plain, limit, chosen)}\nAt reflux{trays}"
     expect table_rows(report, "Liquid x").count(row => row[0] != "Reboiler") <= limit
   }
+}
+
+// What a design costs, in units of `unit`, before any rounding.
+fn exact_cost(separation: Separation, design: Design, unit: F64) -> F64 {
+  condensed = (design.reflux + 1.0) * separation.distillate.flow
+  boiled = condensed - separation.feeds.sum(feed => (1.0 - feed.q) * feed.flow)
+  (5000.0 * F64(design.trays.size) + 280.0 * (10.0 * boiled + 0.5 * condensed)) / unit
+}
+
+test "in any unit of money, the pick is within rounding of the cheapest, or there's a warning" (
+  job: Job,
+  shares: FewPercents,
+  decades: Decades,
+  limit: Percent?,
+) {
+  column = Column(job.separation())
+  unit = 10.0.powi(decades)
+  scaled = Rates {
+    ..rates,
+    tray_price: 5000.0 / unit,
+    heating_price: 10.0 / unit,
+    cooling_price: 0.5 / unit,
+  }
+
+  given = shares.map(share => Reflux.ratio((column.minimum.ratio + 0.1) * F64(share) / 20.0))
+  choices = comparison.compare(column, given, scaled)
+  max_trays = limit.map(most => TrayLimit(most))
+  best = comparison.cheapest(choices, max_trays) else return
+  report = text(column, scaled, choices, best, none, max_trays)
+
+  // Rounding three parts moves each total by up to 1.5, which between two of 100 is about 3%.
+  cost = exact_cost(column.separation, best.design, unit)
+  for choice in choices {
+    if choice.outcome is :priced(other) and other.fits(max_trays) {
+      expect report.contains(blurred)
+        or cost <= 1.031 * exact_cost(column.separation, other.design, unit)
+    }
+  }
+
+  designs = choices.count(choice => choice.outcome is :priced(_))
+  expect report.count(blurred) == if designs >= 2 and best.cost.total() < 100 { 1 } else { 0 }
+  if report.contains(blurred) { expect report.contains("\n{blurred}\n\nAt reflux") }
 }
 
 test "ethanol's usual choices, built as printed, give the purities" {
