@@ -165,7 +165,8 @@ fn cost_table(
     + "{rates.cooling_price} a GJ of cooling,\n"
     + "for {rates.hours} hours with a latent heat of {rates.latent_heat} kJ/mol:\n\n"
     + unicode.format_table(rows, List.filled(rows[0].size, unicode.Align.right))
-    + if is_cheapest { higher_reflux_hint(choices, best) } else { "" }
+    + (if is_cheapest { higher_reflux_hint(choices, best) } else { "" })
+    + small_totals_warning(choices, best)
 }
 
 // Where real trays have a design, only rounding could leave ideal ones without.
@@ -183,6 +184,14 @@ fn higher_reflux_hint(choices: [Choice], best: Priced) -> Text {
   }
 
   "The cheapest is the highest reflux priced, so a higher one may cost less.\n"
+}
+
+// Each part of a cost is rounded to a whole unit, which can reorder totals of only a few units.
+fn small_totals_warning(choices: [Choice], best: Priced) -> Text {
+  design_count = choices.count(choice => choice.outcome is :priced(_))
+  if design_count < 2 or best.cost.total() >= 100 { return "" }
+
+  "Totals this small are blurred by rounding, so give the prices in a smaller unit.\n"
 }
 
 fn cost_cells(priced: Priced, rates: Rates) -> List<Text> {
