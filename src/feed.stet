@@ -28,11 +28,6 @@ pub Feed is FromText {
   }
 }
 
-// The lever rule: how much of the feed leaves as a product of this purity.
-pub fn Feed.flow_to(self, purity: F64, other: F64) -> F64 {
-  @flow * ((@fraction - other) / (purity - other))
-}
-
 // How much richer the feed is than its own share of this liquid and vapor. It's 0 on the feed's
 // q-line. The feed belongs above the places in the column where it's positive.
 pub fn Feed.surplus(self, point: Point) -> F64 {

@@ -58,9 +58,10 @@ fn best_section(separation: Separation, point: Point) -> Section {
 
 fn possible_pinches(separation: Separation) -> List<F64> {
   (low, high) = (separation.bottoms.fraction, separation.distillate.fraction)
-  inner = separation.curve.segments
+  var inner = separation.curve.segments
     .flat_map(segment => peaks_in(separation, segment).map(t => segment.liquid_at(t)))
     .filter(liquid => low < liquid < high)
+  inner.dedup()  // One segment's end is the next one's start.
   inner + [low, high]
 }
 

@@ -12,21 +12,21 @@ pub type Section {
 
 // `is_above` says of each feed whether it enters above the section.
 pub fn Section.new(separation: Separation, is_above: [Bool]) -> Section {
-  (top, bottom) = (separation.distillate.fraction, separation.bottoms.fraction)
+  (distillate, bottoms) = (separation.distillate, separation.bottoms)
   var section = Section {
-    rising: Stream { flow: 0.0, fraction: top },
-    falling: Stream { flow: 0.0, fraction: bottom },
-    distillate_flow: separation.distillate.flow,
+    rising: Stream { flow: 0.0, fraction: distillate.fraction },
+    falling: Stream { flow: 0.0, fraction: bottoms.fraction },
+    distillate_flow: distillate.flow,
     vapor_fed_above: 0.0,
   }
 
   // Taking whole feeds from a product's flow would lose a small distillate to rounding.
   for at, feed in separation.feeds {
     if is_above[at] {
-      section.falling.flow += feed.flow_to(bottom, other: top)
+      section.falling.flow += separation.splits[at].to_bottom
       section.vapor_fed_above += (1.0 - feed.q) * feed.flow
     } else {
-      section.rising.flow += feed.flow_to(top, other: bottom)
+      section.rising.flow += separation.splits[at].to_top
     }
   }
 

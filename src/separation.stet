@@ -8,9 +8,13 @@ const azeotrope_margin = 1e-12
 
 pub data Stream { flow: F64, fraction: Fraction }
 
+// How much of a feed's flow leaves as each product.
+pub data Split { to_top: F64, to_bottom: F64 }
+
 pub type Separation {
   pub readonly curve: Curve,
   pub readonly feeds: List<Feed>,
+  pub readonly splits: List<Split>,  // One for each feed.
   pub readonly distillate: Stream,
   pub readonly bottoms: Stream,
 }
@@ -163,11 +167,19 @@ pub fn Separation.new(
     fail Impossible.not_volatile(feeds[0].fraction)
   }
 
-  top_flow = feeds.sum(feed => feed.flow_to(distillate, other: bottoms))
-  bottom_flow = feeds.sum(feed => feed.flow_to(bottoms, other: distillate))
+  // The lever rule splits each feed between the products.
+  span = distillate - bottoms
+  splits = feeds.map(feed => Split {
+    to_top: feed.flow * ((feed.fraction - bottoms) / span),
+    to_bottom: feed.flow * ((distillate - feed.fraction) / span),
+  })
+
+  top_flow = splits.sum(split => split.to_top)
+  bottom_flow = splits.sum(split => split.to_bottom)
   Separation {
     curve,
     feeds,
+    splits,
     distillate: Stream { flow: top_flow, fraction: distillate },
     bottoms: Stream { flow: bottom_flow, fraction: bottoms },
   }
