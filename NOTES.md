@@ -1,9 +1,6 @@
 # Notes
 
 ## Open questions about the spec
-- What should the chosen row be called when a design that's too tall for `--max-trays` costs less?
-  The ticket doesn't say, and `cheapest` would break rule 6. For now it's marked `cheapest that fits`,
-  and gets no line saying that the cheapest is the highest reflux priced.
 - May a row be refused for its quotes when no one cell has both a line break and a comma? The ticket
   says to read it, but that can break rule 13. Under `run,x,error,y,source`, the lines `",0.2,",0.4,"`
   and `",0.5,",0.7,"` are one valid row, with the mixture (0.4, 0.5). For now rule 13 wins, and a row
@@ -87,6 +84,7 @@
 - With `--max-trays`, the tray table is for the lowest total among the designs that fit, and of two
   equal totals, the lower reflux. Its row is marked `cheapest` if no design at all costs less, even if
   one that's too tall costs the same.
+- The line about small totals comes under `cheapest that fits` too, and goes by that row's total.
 - For the hint at a higher reflux, a design that's too tall counts among those priced.
 - When no design fits, the fewest trays are those of the shortest design. A choice with no design, as
   when its cost is too large to count, is left out. The count has no commas, so it can be given back

@@ -110,3 +110,9 @@ The worst is first. The first review's six still stand.
    trays, and the same curve in 60 digits needs 41,993. This was seen only with over 13,000 trays, at
    that reflux and that purity or higher. README.md says that its rules are about the rounded figures.
    Should such a reflux be refused as too close to the minimum?
+
+## The owner's answers to both reviews
+
+The ticket "Five ways I was given a wrong answer" had both bugs fixed, and settled three questions:
+ditto marks (the first review's 1) and repeated options (the second's 1) are refused, and small totals
+(the second's 4) get a warning. Everything else that the two reviews raise stays as it is.
