@@ -1,12 +1,5 @@
 # Notes
 
-## Open questions about the spec
-- May a row be refused for its quotes when no one cell has both a line break and a comma? The ticket
-  says to read it, but that can break rule 13. Under `run,x,error,y,source`, the lines `",0.2,",0.4,"`
-  and `",0.5,",0.7,"` are one valid row, with the mixture (0.4, 0.5). For now rule 13 wins, and a row
-  is also refused if two of its lines each have a cell for every column. That goes by the header's width,
-  so it can miss a file whose header and every row are joined in pairs in the same way.
-
 ## Rules that must always hold
 1. A column that's built as printed, from trays of the printed efficiencies or else ideal ones, gives
    the purities that I asked for. The tray count is a whole number, rounded up and never down.
@@ -64,6 +57,8 @@
 - A row whose cells are all blank is skipped, whatever its width, even above the header. So is a row
   of the right width whose x and y are both blank. Tabs and no-break spaces are blank too. Skipped rows
   count in line numbers. A row with only one of x and y, or a stray quote, is refused.
+- A row is refused if two of its lines each have a cell for every column, even when no one cell has
+  both a line break and a comma.
 - In a quoted cell, a lone CR counts as a line break too.
 - A pinch is named for the first feed whose q-line goes through it, to within rounding (about 1e-14 of
   the compositions there). If none does, it's a tangent pinch.
