@@ -1,11 +1,8 @@
+import ./balance_model { model_carried }
 import ./feed { Feed }
 import ./samples {
   Decades, HardJob, Hundredths, Job, Percent, TraceJob, curve_of, efficiency_of, ethanol_water,
-  ideal_curve, ideal_vapor, least_lift, model_carried,
-}
-
-fn ideal_column(feeds: [Feed], distillate: F64, bottoms: F64) -> Column {
-  Column(Separation(ideal_curve(2.5), feeds, distillate, bottoms))
+  ideal_column, ideal_curve, ideal_vapor, least_lift,
 }
 
 const half_and_half = Feed { flow: 100.0, fraction: 0.5 }

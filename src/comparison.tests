@@ -1,6 +1,5 @@
 import ./feed { Feed }
-import ./samples { Job, ideal_curve }
-import ./separation { Separation }
+import ./samples { Job, ideal_column }
 
 const rates = Rates {
   tray_price: 2000.0,
@@ -11,12 +10,12 @@ const rates = Rates {
 }
 
 // With a boiling feed and a distillate of 0.95, the minimum is 1.1.
-fn ideal_column(q: F64, distillate: F64) -> Column {
-  Column(Separation(ideal_curve(2.5), [Feed { flow: 100.0, fraction: 0.5, q }], distillate, 0.05))
+fn one_feed_column(q: F64, distillate: F64) -> Column {
+  ideal_column([Feed { flow: 100.0, fraction: 0.5, q }], distillate, 0.05)
 }
 
 fn best_reflux(given: [Reflux], prices: Rates, limit: TrayLimit? = none) -> F64? {
-  cheapest(compare(ideal_column(1.0, 0.95), given, prices), limit)?.design.reflux
+  cheapest(compare(one_feed_column(1.0, 0.95), given, prices), limit)?.design.reflux
 }
 
 expect Reflux.read("2.5") == :ratio(2.5) and Reflux.read("1.3x") == :times_minimum(1.3)
@@ -33,7 +32,7 @@ test "the choices are sorted, and those at or below the minimum get no design" {
     :ratio(3.0),
     :ratio(0.0),
   ]
-  choices = compare(ideal_column(1.0, 0.95), given, rates)
+  choices = compare(one_feed_column(1.0, 0.95), given, rates)
   expect choices.map(choice => choice.ratio.round_to(9)) == [0.0, 1.1, 2.2, 3.0]
   expect choices.map(choice => choice.outcome is :no_design(:too_little_reflux))
     == [true, true, false, false]
@@ -66,13 +65,13 @@ test "a design fits a limit of its own tray count, and no lower one" {
 }
 
 test "a vapor feed spares the reboiler, but not the condenser" {
-  best = cheapest(compare(ideal_column(0.0, 0.95), [:ratio(3.0)], rates)) else panic("it works")
+  best = cheapest(compare(one_feed_column(0.0, 0.95), [:ratio(3.0)], rates)) else panic("it works")
   expect best.boiled.is_near(100.0, 1e-9)  // 200 kmol/h is condensed, and the feed brings half.
   expect best.cost.heating == 288_000 and best.cost.cooling == 28_800
 }
 
 test "the usual choices all work when the minimum is 0" {
-  choices = compare(ideal_column(1.0, 0.7), [], rates)
+  choices = compare(one_feed_column(1.0, 0.7), [], rates)
   expect choices.size > 1 and choices.all(choice => choice.outcome is :priced(_))
 }
 

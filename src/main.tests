@@ -1,6 +1,7 @@
 // These tests run the real main on a simulated machine.
 import server/scenarios { CommandResult, run_command, start_command, write_file }
-import ./samples { Job, Percent }
+import ./report { blurred, hint }
+import ./samples { Job, Percent, default_rates }
 
 const ethanol_water: Str = embed "../examples/ethanol-water.csv"
 const one_feed_report: Str = embed "../test/one-feed.out"
@@ -26,8 +27,14 @@ const quoted_notes_report: Str = embed "../test/quoted-notes.out"
 const high_boiling = "x,y\n0.2,0.15\n0.35,0.35\n0.6,0.7\n"
 const job = "--feed 100,0.3 --distillate 0.8 --bottoms 0.02"
 
+// Runs the scene on a machine that has ethanol.csv, and three.csv with three round-number mixtures.
 fn with_tool(scene: fn()) {
-  scenarios.run(main, autostart: false, files: [("ethanol.csv", ethanol_water)], scene)
+  scenarios.run(
+    main,
+    autostart: false,
+    files: [("ethanol.csv", ethanol_water), ("three.csv", "x,y\n0.2,0.4\n0.5,0.7\n0.8,0.9\n")],
+    scene,
+  )
 }
 
 fn refusal(exit_code: u8, message: Str) -> CommandResult {
@@ -69,7 +76,6 @@ test "the whole report, for two feeds" with scenarios {
 
 test "the whole report, for real trays" with scenarios {
   with_tool(() => {
-    write_file("curve.csv", "x,y\n0.2,0.4\n0.5,0.7\n0.8,0.9\n")
     for (options, report) in [
       ("-f 100,0.5 --efficiency 0.7", real_trays_report),
       ("-f 100,0.5 -r 1 -r 2 --efficiency 1", real_trays_at_1_report),
@@ -77,10 +83,10 @@ test "the whole report, for real trays" with scenarios {
       ("-f 100,0.5 -r 1.5 -r 3 --efficiency 0.8,0.4", real_trays_better_top_report),
       ("-f 60,0.35 -f 40,0.65,0 -r 1.5 -r 2 --efficiency 0.5,0.775", real_trays_two_feeds_report),
     ] {
-      expect run_command("curve.csv -d 0.8 -b 0.2 {options}") == CommandResult { stdout: report }
+      expect run_command("three.csv -d 0.8 -b 0.2 {options}") == CommandResult { stdout: report }
     }
 
-    refused = run_command("curve.csv -f 100,0.5 -d 0.8 -b 0.2 -r 0.5 --efficiency 0.7")
+    refused = run_command("three.csv -f 100,0.5 -d 0.8 -b 0.2 -r 0.5 --efficiency 0.7")
     expect refused == refusal(
       1,
       "no design at reflux 0.5000 (at or below the minimum); the minimum reflux is 0.5000",
@@ -156,7 +162,6 @@ test "an efficiency changes no refusal, and nothing else in the summary" with sc
 
 test "the whole report, with a tray limit" with scenarios {
   with_tool(() => {
-    write_file("curve.csv", "x,y\n0.2,0.4\n0.5,0.7\n0.8,0.9\n")
     for (options, report) in [
       ("-f 100,0.5 -d 0.8 -b 0.2 --max-trays 7", limit_ideal_report),
       ("-f 100,0.5 -d 0.8 -b 0.2 -r 0.6 -r 0.75 -r 1 --max-trays 5", limit_dearer_report),
@@ -169,7 +174,7 @@ test "the whole report, with a tray limit" with scenarios {
         limit_warnings_report,
       ),
     ] {
-      expect run_command("curve.csv {options}") == CommandResult { stdout: report }
+      expect run_command("three.csv {options}") == CommandResult { stdout: report }
     }
   })
 }
@@ -197,8 +202,7 @@ test "a design isn't called the cheapest when one that's too tall costs less" wi
 
 test "when no design fits, the shortest is named at its lowest reflux" with scenarios {
   with_tool(() => {
-    write_file("curve.csv", "x,y\n0.2,0.4\n0.5,0.7\n0.8,0.9\n")
-    command = "curve.csv -f 100,0.5 -d 0.8 -b 0.2 --max-trays 6"
+    command = "three.csv -f 100,0.5 -d 0.8 -b 0.2 --max-trays 6"
     for (options, shortest) in [
       ("-r 0.6 -r 1 --efficiency 0.5", "9 trays, at reflux 1.0000"),
       ("-r 0.65 -r 0.6 -r 0.55 -r 0.4", "7 trays, at reflux 0.6000"),
@@ -221,9 +225,8 @@ test "when no design fits, the shortest is named at its lowest reflux" with scen
 
 test "a tray limit changes no other refusal" with scenarios {
   with_tool(() => {
-    write_file("curve.csv", "x,y\n0.2,0.4\n0.5,0.7\n0.8,0.9\n")
     for (command, reason) in [
-      ("curve.csv -f 100,0.5 -d 0.8 -b 0.2 -r 0.5", "at or below the minimum"),
+      ("three.csv -f 100,0.5 -d 0.8 -b 0.2 -r 0.5", "at or below the minimum"),
       ("ethanol.csv {job} -r 1.0539 --efficiency 0.01", "needs over 100,000 trays"),
       ("ethanol.csv {job} -r 2 --tray-price 1e18", "too large to count"),
       ("ethanol.csv -f 100,0.3 -d 0.95 -b 0.02", "beyond the azeotrope"),
@@ -261,8 +264,6 @@ test "each price and rate is used" with scenarios {
   })
 }
 
-const hint = "The cheapest is the highest reflux priced, so a higher one may cost less."
-
 test "when the highest reflux is the cheapest, a higher one is suggested" with scenarios {
   with_tool(() => {
     write_file("curve.csv", "x,y,T\n0.2,0.4,90\n0.5,0.7,80\n0.8,0.9,70\n")
@@ -288,17 +289,14 @@ test "no higher reflux is suggested for a column of one tray" with scenarios {
   })
 }
 
-const blurred = "Totals this small are blurred by rounding, so give the prices in a smaller unit."
-
 test "prices in a large unit get a warning, after any hint" with scenarios {
   with_tool(() => {
     millions = "--tray-price 0.005 --heating-price 0.00001 --cooling-price 0.0000005"
     expect run_command("ethanol.csv {job} {millions}").stdout
       .contains(" 0\n{blurred}\n\nAt reflux 1.0749, 73 ideal trays")
 
-    write_file("curve.csv", "x,y\n0.2,0.4\n0.5,0.7\n0.8,0.9\n")
     prices = "--tray-price 1 --heating-price 0.002 --cooling-price 0.0001"
-    expect run_command("curve.csv -f 100,0.5 -d 0.8 -b 0.2 -r 0.51 -r 0.6 {prices}")
+    expect run_command("three.csv -f 100,0.5 -d 0.8 -b 0.2 -r 0.51 -r 0.6 {prices}")
       == CommandResult { stdout: small_totals_report }
   })
 }
@@ -306,8 +304,7 @@ test "prices in a large unit get a warning, after any hint" with scenarios {
 test "that warning takes two designs, of any height, and a picked total under 100" with scenarios {
   with_tool(() => {
     // These refluxes take 7 trays at 0.6, and 5 at 1.
-    write_file("curve.csv", "x,y\n0.2,0.4\n0.5,0.7\n0.8,0.9\n")
-    command = "curve.csv -f 100,0.5 -d 0.8 -b 0.2 --cooling-price 0"
+    command = "three.csv -f 100,0.5 -d 0.8 -b 0.2 --cooling-price 0"
     for (options, is_due) in [
       ("-r 0.6 -r 1 --heating-price 0 --tray-price 19.8", true),
       ("-r 0.6 -r 1 --heating-price 0 --tray-price 19.95", false),
@@ -390,9 +387,8 @@ test "a pinch is named for the feed that makes it, however lean or rich that is"
         .contains("0.5244, pinched by feed 1 at x = 0.0580, y = 0.3479\n")
     }
 
-    write_file("curve.csv", "x,y\n0.2,0.4\n0.5,0.7\n0.8,0.9\n")
     feeds = "-f 1,0.9999999995 -f 100,0.9999999991"
-    expect run_command("curve.csv {feeds} -d 0.99999999999 -b 0.2").stdout
+    expect run_command("three.csv {feeds} -d 0.99999999999 -b 0.2").stdout
       .contains("pinched by feed 2 at x = 0.999999999100,")
   })
 }
@@ -516,15 +512,7 @@ test "whatever else it says, the command gives the design, cost and exit code th
   column = Column(sample.separation())
   separation = column.separation
   ratios = [25.0, 50.0].map(scale => Reflux.ratio(column.minimum.ratio * F64(share) / scale))
-  rates = Rates {
-    tray_price: 5000.0,
-    heating_price: 10.0,
-    cooling_price: 0.5,
-    latent_heat: 35.0,
-    hours: 8000.0,
-  }
-
-  best = comparison.cheapest(comparison.compare(column, ratios, rates))
+  best = comparison.cheapest(comparison.compare(column, ratios, default_rates))
 
   rows = separation.curve.segments.map(segment => "{segment.end.liquid},{segment.end.vapor}\n")
   options = separation.feeds.map(feed => "-f {feed}") + ratios.map(ratio => "-r {ratio}")

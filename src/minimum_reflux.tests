@@ -1,6 +1,7 @@
+import ./balance_model { model_carried }
 import ./feed { Feed }
 import ./samples {
-  HardJob, Job, Percent, TraceJob, curve_of, ethanol_water, ideal_curve, least_lift, model_carried,
+  HardJob, Job, Percent, TraceJob, curve_of, ethanol_water, ideal_curve, least_lift,
 }
 
 fn ideal_minimum(feeds: [Feed], distillate: F64, bottoms: F64) -> Minimum {

@@ -4,20 +4,15 @@ import ./curve { Curve }
 import ./efficiency { ideal }
 import ./feed { Feed }
 import ./samples {
-  Decades, HardJob, Hundredths, Job, Percent, TraceJob, efficiency_of, ethanol_water, least_lift,
-  rough_points,
+  Decades, HardJob, Hundredths, Job, Percent, TraceJob, default_rates, efficiency_of, ethanol_water,
+  least_lift, rough_points,
 }
 
-const rates = Rates {
-  tray_price: 5000.0,
-  heating_price: 10.0,
-  cooling_price: 0.5,
-  latent_heat: 35.0,
-  hours: 8000.0,
-}
+// The two lines that may follow the cost table.
+pub const hint = "The cheapest is the highest reflux priced, so a higher one may cost less."
 
-const hint = "The cheapest is the highest reflux priced, so a higher one may cost less."
-const blurred = "Totals this small are blurred by rounding, so give the prices in a smaller unit."
+pub const blurred =
+  "Totals this small are blurred by rounding, so give the prices in a smaller unit."
 
 // The report, or the message if no choice has a design.
 fn printed(
@@ -26,16 +21,17 @@ fn printed(
   efficiency: Efficiency? = none,
   max_trays: TrayLimit? = none,
 ) -> Text {
-  choices = comparison.compare(column, given, rates, efficiency else ideal)
+  choices = comparison.compare(column, given, default_rates, efficiency else ideal)
   best = comparison.cheapest(choices, max_trays) else return no_design(column, choices, max_trays)
-  text(column, rates, choices, best, efficiency, max_trays)
+  text(column, default_rates, choices, best, efficiency, max_trays)
 }
 
 // The words in each row of the table that has this heading.
 fn table_rows(report: Str, heading: Str) -> List<List<Text>> {
   lines = report.lines()
   top = lines.find_where(line => line.contains(heading)) else return []
-  count = lines[top..].find_where(line => line.is_empty() or line == hint) else panic("it ends")
+  count = lines[top..].find_where(line => line.is_empty() or line == hint or line == blurred)
+    else panic("it ends")
   lines[top + 1..top + count].map(line => line.words().map(word => "{word}"))
 }
 
@@ -57,12 +53,17 @@ test "each row's reflux, given back as it's printed, gives the same row" (
 
 type FewPercents = List<Percent> where 1 <= it.size <= 4
 
+// Ratios on both sides of the minimum. A share of `par` gives one that's just above it.
+fn refluxes_around_minimum(column: Column, shares: FewPercents, par: F64) -> List<Reflux> {
+  shares.map(share => Reflux.ratio((column.minimum.ratio + 0.1) * F64(share) / par))
+}
+
 test "more reflux is suggested just when the costs fall to the last design, with trays to save" (
   job: Job,
   shares: FewPercents,
 ) {
   column = Column(job.separation())
-  ratios = shares.map(share => Reflux.ratio((column.minimum.ratio + 0.1) * F64(share) / 40.0))
+  ratios = refluxes_around_minimum(column, shares, par: 40.0)
   report = printed(column, ratios + each([], [Reflux.ratio(1e30)]))
   rows = table_rows(report, "R/Rmin")
   designs = rows.filter(row => row[2] != "-")
@@ -255,24 +256,18 @@ fn check_tray_table(report: Str, stages: [Point], built: Built, is_real: Bool) {
   }
 }
 
-test "each column that's built as printed gives the purities" (job: HardJob) {
-  separation = job.separation()
-
-  // Any closer to the diagonal, rounding moves one calculation's trays away from another's.
-  if least_lift(separation) < 1e-9 { return }
-  column = Column(separation)
-  check_as_printed(column, [:times_minimum(1.05), :ratio(1.5 * column.minimum.ratio + 0.5)])
-}
-
-test "each column that's built as printed, from real trays, gives the purities" (
+test "each column that's built as printed, from ideal or real trays, gives the purities" (
   job: HardJob,
   top: Hundredths,
   bottom: Hundredths,
 ) {
   separation = job.separation()
-  if least_lift(separation) < 1e-9 { return }  // As for ideal trays.
+
+  // Any closer to the diagonal, rounding moves one calculation's trays away from another's.
+  if least_lift(separation) < 1e-9 { return }
   column = Column(separation)
   given: List<Reflux> = [:times_minimum(1.05), :ratio(1.5 * column.minimum.ratio + 0.5)]
+  check_as_printed(column, given)
   check_as_printed(column, given, efficiency_of(top, bottom))
 }
 
@@ -341,7 +336,7 @@ test "a limit only marks the cost table, and picks the lowest total that fits" (
   efficiencies: (Hundredths, Hundredths)?,
 ) {
   column = Column(job.separation())
-  given = shares.map(share => Reflux.ratio((column.minimum.ratio + 0.1) * F64(share) / 20.0))
+  given = refluxes_around_minimum(column, shares, par: 20.0)
   efficiency = efficiencies.map(((top, bottom)) => efficiency_of(top, bottom))
   plain = printed(column, given, efficiency)
   designs = listed_designs(plain)
@@ -381,13 +376,13 @@ test "in any unit of money, the pick is within rounding of the cheapest, or ther
   column = Column(job.separation())
   unit = 10.0.powi(decades)
   scaled = Rates {
-    ..rates,
+    ..default_rates,
     tray_price: 5000.0 / unit,
     heating_price: 10.0 / unit,
     cooling_price: 0.5 / unit,
   }
 
-  given = shares.map(share => Reflux.ratio((column.minimum.ratio + 0.1) * F64(share) / 20.0))
+  given = refluxes_around_minimum(column, shares, par: 20.0)
   choices = comparison.compare(column, given, scaled)
   max_trays = limit.map(most => TrayLimit(most))
   best = comparison.cheapest(choices, max_trays) else return
@@ -405,6 +400,7 @@ test "in any unit of money, the pick is within rounding of the cheapest, or ther
   designs = choices.count(choice => choice.outcome is :priced(_))
   expect report.count(blurred) == if designs >= 2 and best.cost.total() < 100 { 1 } else { 0 }
   if report.contains(blurred) { expect report.contains("\n{blurred}\n\nAt reflux") }
+  expect table_rows(report, "R/Rmin").size == choices.size
 }
 
 test "ethanol's usual choices, built as printed, give the purities" {

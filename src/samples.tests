@@ -1,4 +1,6 @@
-// Boiling curves and jobs that several modules' tests use.
+// Boiling curves, jobs and prices that several modules' tests use.
+import ./column { Column }
+import ./costs { Rates }
 import ./curve { Curve, Point }
 import ./efficiency { Efficiency }
 import ./feed { Feed }
@@ -15,6 +17,10 @@ pub fn ideal_vapor(volatility: F64, liquid: F64) -> F64 {
 
 pub fn ideal_curve(volatility: F64) -> Curve {
   curve_of(List.filled_by(201, at => (F64(at) / 200.0, ideal_vapor(volatility, F64(at) / 200.0))))
+}
+
+pub fn ideal_column(feeds: [Feed], distillate: F64, bottoms: F64) -> Column {
+  Column(Separation(ideal_curve(2.5), feeds, distillate, bottoms))
 }
 
 // At one atmosphere, with its azeotrope at 0.8943.
@@ -36,6 +42,15 @@ pub fn ethanol_water() -> Curve {
     (0.7472, 0.7815),
     (0.8943, 0.8943),
   ])
+}
+
+// The prices that README.md gives for options that are left out.
+pub const default_rates = Rates {
+  tray_price: 5000.0,
+  heating_price: 10.0,
+  cooling_price: 0.5,
+  latent_heat: 35.0,
+  hours: 8000.0,
 }
 
 pub type Percent = Int where 1 <= it <= 99
@@ -169,31 +184,6 @@ pub fn TraceJob.separation(self) -> Separation {
   })
 
   Separation(@mixture.curve(), feeds, distillate, bottoms)
-}
-
-// The net flow of the recovered liquid up a section, less what it would be at this composition. The
-// bits of `above` are the feeds that enter higher up.
-pub fn model_carried(separation: Separation, above: Int, fraction: F64) -> F64 {
-  (top, bottom) = (separation.distillate, separation.bottoms)
-  (to_top, to_bottom) = (top.fraction - fraction, fraction - bottom.fraction)
-  var by_top: List<F64> = [top.flow * to_top], by_bottom: List<F64> = [bottom.flow * to_bottom]
-  var by_feeds = 0.0
-  for at, feed in separation.feeds {
-    if ((above >> at) & 1) == 0 {
-      by_bottom.push(feed.flow * (feed.fraction - fraction))
-      by_feeds += feed.flow * (feed.fraction - bottom.fraction) * to_top
-    } else {
-      by_top.push(feed.flow * (fraction - feed.fraction))
-      by_feeds += feed.flow * (top.fraction - feed.fraction) * to_bottom
-    }
-  }
-
-  // A balance around either product will do, unless its terms all but cancel.
-  for terms in [by_top, by_bottom] {
-    if terms.sum(term => term.abs()) < 10.0 * terms.sum().abs() { return terms.sum() }
-  }
-
-  by_feeds / (top.fraction - bottom.fraction)
 }
 
 // How much richer a product's vapor is than the product, as a share of it, at the worse end.

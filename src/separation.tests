@@ -4,7 +4,7 @@ fn split(curve: Curve, bottoms: F64, feed: F64, distillate: F64) -> Separation {
   Separation(curve, [Feed { flow: 100.0, fraction: feed }], distillate, bottoms)
 }
 
-fn refusal(curve: Curve, bottoms: F64, feed: F64, distillate: F64) -> Impossible? {
+fn why_impossible(curve: Curve, bottoms: F64, feed: F64, distillate: F64) -> Impossible? {
   _ = split(curve, bottoms, feed, distillate) catch e { return e }
   none
 }
@@ -18,7 +18,7 @@ test "the products carry off all of each liquid" {
 
 test "a distillate at or beyond the azeotrope is refused" {
   purity = each(0.8943, 0.8944, 0.99, 1.0)
-  expect refusal(ethanol_water(), 0.01, 0.3, purity)
+  expect why_impossible(ethanol_water(), 0.01, 0.3, purity)
     == :beyond_azeotrope(:distillate, purity, 0.8943)
   expect split(ethanol_water(), 0.01, 0.3, 0.8942).distillate.fraction == 0.8942
 }
@@ -33,19 +33,19 @@ test "an azeotrope between two measurements is refused, however it was rounded" 
 test "bottoms beyond a high-boiling azeotrope are refused" {
   curve = curve_of([(0.2, 0.15), (0.35, 0.35), (0.6, 0.7)])
   purity = each(0.0, 0.1, 0.35)
-  expect refusal(curve, purity, 0.6, 0.9) == :beyond_azeotrope(:bottoms, purity, 0.35)
+  expect why_impossible(curve, purity, 0.6, 0.9) == :beyond_azeotrope(:bottoms, purity, 0.35)
   expect split(curve, 0.36, 0.6, 0.9).bottoms.fraction == 0.36
 }
 
 test "a curve that only touches the diagonal has an azeotrope too" {
-  expect refusal(curve_of([(0.2, 0.4), (0.5, 0.5), (0.7, 0.9)]), 0.1, 0.3, 0.9)
+  expect why_impossible(curve_of([(0.2, 0.4), (0.5, 0.5), (0.7, 0.9)]), 0.1, 0.3, 0.9)
     == :beyond_azeotrope(:distillate, 0.9, 0.5)
 }
 
 test "of two azeotropes, the one nearer the feed is named" {
   curve = curve_of([(0.2, 0.4), (0.5, 0.5), (0.6, 0.55), (0.7, 0.7), (0.8, 0.9)])
-  expect refusal(curve, 0.1, 0.3, 0.9) == :beyond_azeotrope(:distillate, 0.9, 0.5)
-  expect refusal(curve, 0.1, 0.8, 0.9) == :beyond_azeotrope(:bottoms, 0.1, 0.7)
+  expect why_impossible(curve, 0.1, 0.3, 0.9) == :beyond_azeotrope(:distillate, 0.9, 0.5)
+  expect why_impossible(curve, 0.1, 0.8, 0.9) == :beyond_azeotrope(:bottoms, 0.1, 0.7)
 }
 
 test "with several feeds, the larger flow decides which azeotrope is named" {
@@ -87,17 +87,17 @@ test "a purity that's refused is past the azeotrope as it's printed" (
   [low, high] = curve.azeotropes else panic("there's one at each end")
   (feed, past) = ((low + high) / 2.0, F64(excess) / 10.0.powi(4 + decades))
 
-  top = named_azeotrope(refusal(curve, (low + feed) / 2.0, feed, high + past))
+  top = named_azeotrope(why_impossible(curve, (low + feed) / 2.0, feed, high + past))
   expect top.is_near(high, 5.1e-5) and top <= high + past
-  bottom = named_azeotrope(refusal(curve, low - past, feed, (feed + high) / 2.0))
+  bottom = named_azeotrope(why_impossible(curve, low - past, feed, (feed + high) / 2.0))
   expect bottom.is_near(low, 5.1e-5) and bottom >= low - past
 }
 
 test "a feed that's at an azeotrope isn't parted by it, however it was rounded" {
   curve = curve_of([(0.2, 0.3), (0.4, 0.45), (0.6, 0.55), (0.8, 0.7)])  // It's symmetric about 0.5.
   feed = each(0.4999999999999999, 0.5, 0.5000000000000002)
-  expect refusal(curve, 0.1, feed, 0.4) == :feed_not_between(1)
-  expect refusal(curve, 0.6, feed, 0.9) == :feed_not_between(1)
+  expect why_impossible(curve, 0.1, feed, 0.4) == :feed_not_between(1)
+  expect why_impossible(curve, 0.6, feed, 0.9) == :feed_not_between(1)
 }
 
 type Twentieths = Int where 0 <= it <= 20
@@ -148,7 +148,8 @@ test "an azeotrope that's in a feed's way is printed between it and the purities
   (outside, inside) = each((hair, 0.02), (0.02, hair))
 
   for (azeotrope, feed) in [(low, low - outside), (high, high + outside)] {
-    message = "{refusal(curve, low + inside, feed, high - inside) else panic("it's refused")}"
+    message =
+      "{why_impossible(curve, low + inside, feed, high - inside) else panic("it's refused")}"
     expect message.ends_with(" is in the way")
     shown = message.words().filter_map(word => word.to_float())[1]
     expect shown.is_near(azeotrope, 5.1e-5)
@@ -161,5 +162,5 @@ expect split(ideal_curve(2.5), 0.0, 0.5, 0.9) fails :pure(:bottoms)
 expect split(ideal_curve(2.5), 0.1, 0.9, 0.9) fails :feed_not_between(1)
 expect split(ideal_curve(2.5), 0.1, 0.1, 0.9) fails :feed_not_between(1)
 expect split(ideal_curve(2.5), 0.9, 0.5, 0.1) fails :feed_not_between(1)
-expect refusal(ideal_curve(0.4), 0.1, 0.5, 0.9) == :not_volatile(0.5)
-expect refusal(curve_of([(0.2, 0.2), (0.8, 0.8)]), 0.3, 0.5, 0.7) == :not_volatile(0.5)
+expect why_impossible(ideal_curve(0.4), 0.1, 0.5, 0.9) == :not_volatile(0.5)
+expect why_impossible(curve_of([(0.2, 0.2), (0.8, 0.8)]), 0.3, 0.5, 0.7) == :not_volatile(0.5)
