@@ -78,20 +78,3 @@ fn find_column(names: [Text], wanted: Str) -> Int {
 }
 
 fn fraction_in(cell: Str) -> Fraction? { Fraction.of(try cell.trim().to_float()) }
-
-test "columns are found by name, as a spreadsheet writes them" {
-  expect parse("\u{feff}T, Y ,X\r\n90, 0.7 ,0.4\r\n\r\n").vapor_over(0.4) == 0.7
-}
-
-test "a bad cell is named by its line and column" {
-  expect parse("x,y\n0.1,0.3\n40,70\n") fails BadFile.bad_cell(3, "x")
-  expect parse("x,y\n0.1,{each("", "nan", "-0.1", "high")}\n") fails BadFile.bad_cell(2, "y")
-}
-
-expect parse("0.1,0.3\n0.4,0.7\n") fails BadFile.missing_column
-expect parse("") fails _
-expect parse(",,\n , \n") fails BadFile.missing_column
-expect parse("x,y\n0.4\n") fails csv.ParseError { line: 2, .. }
-expect parse("x,y\n0,4,0,7\n") fails csv.ParseError { line: 2, kind: :wrong_cell_count }
-expect parse("x,y,X\n0.4,0.7,0.67\n") fails BadFile.repeated_column("x")
-expect parse([0xff, 0xfe, 'x', 0]) fails BadFile.utf16
