@@ -3,6 +3,7 @@ import server/scenarios { CommandResult, run_command, write_file }
 import ./main { ethanol_water, job, refusal, with_tool }
 
 const blank_rows_report: Str = embed "../test/blank-rows.out"
+const shuffled_rows_report: Str = embed "../test/shuffled-rows.out"
 const quoted_notes_report: Str = embed "../test/quoted-notes.out"
 
 // How many of x and y come before another column.
@@ -68,6 +69,16 @@ test "a curve that can't be used is explained" with scenarios {
   })
 }
 
+test "a curve that falls is refused, however little it falls" with scenarios {
+  with_tool(() => {
+    write_file("curve.csv", "x,y\n0.2,0.4\n0.5,0.7\n0.6,0.69\n")
+    expect run_command("curve.csv -f 100,0.5 -d 0.8 -b 0.2") == refusal(
+      2,
+      "curve.csv: y can't fall as x rises, but it does from (x 0.5, y 0.7) to (x 0.6, y 0.69)",
+    )
+  })
+}
+
 test "measurements that can't be fitted are named" with scenarios {
   with_tool(() => {
     for (text, message) in [
@@ -93,6 +104,14 @@ test "measurements that can't be fitted are named" with scenarios {
 
 test "columns are found by name, as a spreadsheet writes them" {
   expect parse("\u{feff}T, Y ,X\r\n90, 0.7 ,0.4\r\n\r\n").vapor_over(0.4) == 0.7
+}
+
+test "rows and columns may be in any order, and a repeated row counts once" with scenarios {
+  with_tool(() => {
+    write_file("curve.csv", "Y,X\n0.9,0.8\n0.4,0.2\n0.7,0.5\n0.4,0.2\n1,1\n")
+    expect run_command("curve.csv -f 100,0.5 -d 0.8 -b 0.2 -r 2x -r 0.6 -r 1")
+      == CommandResult { stdout: shuffled_rows_report }
+  })
 }
 
 test "other columns are ignored, even if they share a name or aren't UTF-8" with scenarios {

@@ -1,6 +1,9 @@
 // The minimum reflux, what sets it, and the refluxes that get a design.
-import server/scenarios { run_command, write_file }
+import server/scenarios { CommandResult, run_command, write_file }
 import ../main { high_boiling, job, refusal, with_tool }
+
+const no_minimum_report: Str = embed "../../test/no-minimum.out"
+const no_boilup_report: Str = embed "../../test/no-boilup.out"
 
 test "reflux at or below the minimum gets no design" with scenarios {
   with_tool(() => {
@@ -68,6 +71,17 @@ test "the report says what sets the minimum reflux" with scenarios {
     ] {
       expect run_command("ethanol.csv {options}").stdout.contains(line)
     }
+  })
+}
+
+test "the whole report, when nothing pinches" with scenarios {
+  with_tool(() => {
+    expect run_command("three.csv -f 100,0.5 -d 0.65 -b 0.2")
+      == CommandResult { stdout: no_minimum_report }
+
+    options = "-r 3 -r 4 -r 5 --latent-heat 36 --hours 1000"
+    expect run_command("three.csv -f 100,0.5,0 -d 0.8 -b 0.4 {options}")
+      == CommandResult { stdout: no_boilup_report }
   })
 }
 

@@ -12,6 +12,17 @@ test "a purity beyond the azeotrope is refused with its composition" with scenar
   })
 }
 
+test "an azeotrope is named even when it's the last mixture measured" with scenarios {
+  with_tool(() => {
+    write_file("curve.csv", "x,y\n0.2,0.5\n0.5,0.7\n0.8,0.8\n")
+    expect run_command("curve.csv -f 100,0.3 -d 0.9 -b 0.2") == refusal(
+      1,
+      "the distillate purity is at or beyond the azeotrope at 0.8000, "
+        + "where vapor and liquid have the same makeup",
+    )
+  })
+}
+
 test "an azeotrope that parts a feed from the purities is named" with scenarios {
   with_tool(() => {
     write_file("curve.csv", "x,y\n0.2,0.5\n0.5,0.7\n0.8,0.8\n0.9,0.87\n")

@@ -6,6 +6,7 @@ const limit_ideal_report: Str = embed "../../test/limit-ideal.out"
 const limit_real_report: Str = embed "../../test/limit-real.out"
 const limit_warnings_report: Str = embed "../../test/limit-warnings.out"
 const limit_ethanol_report: Str = embed "../../test/limit-ethanol.out"
+const limit_tangent_report: Str = embed "../../test/limit-tangent.out"
 const limit_dearer_report: Str = embed "../../test/limit-dearer.out"
 
 test "the whole report, with a tray limit" with scenarios {
@@ -33,6 +34,14 @@ test "the whole report, for the README's example of a tray limit" with scenarios
     expect run_command("{command} 20") == CommandResult { stdout: limit_ethanol_report }
     expect run_command("{command} 10")
       == refusal(1, "no design fits --max-trays 10: the shortest needs 13 trays, at reflux 3.1615")
+  })
+}
+
+test "the whole report, for one reflux whose real trays fit" with scenarios {
+  with_tool(() => {
+    options = "-r 1.5x --efficiency 0.9 --max-trays 40"
+    expect run_command("ethanol.csv -f 100,0.3 -d 0.85 -b 0.02 {options}")
+      == CommandResult { stdout: limit_tangent_report }
   })
 }
 
