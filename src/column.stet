@@ -8,8 +8,9 @@ import ./minimum_reflux { Minimum }
 import ./section { Section }
 import ./separation { Separation }
 
-// The count grows without bound near a pinch, so stepping has to stop somewhere.
-const tray_limit = 100_000
+// The count grows without bound near a pinch, so stepping gives up after this many trays. The
+// user's --max-trays plays no part in that, as a design that's too tall is still priced.
+pub const full_step_budget = 100_000
 
 // The minimum has rounding errors, so a reflux that's this close to it counts as equal.
 const reflux_margin = 1e-9
@@ -65,13 +66,13 @@ spec fn is_step(
     and (tray.liquid > below.liquid or (efficiency != ideal and tray.vapor > below.vapor))
 }
 
-pub type NoDesign = too_little_reflux | too_many_trays(limit: Int) | beyond_precision
+pub type NoDesign = too_little_reflux | too_many_trays(step_budget: Int) | beyond_precision
 
 pub NoDesign is Shown {
   fn text(self) -> Text {
     match self {
       :too_little_reflux => "at or below the minimum"
-      :too_many_trays(limit) => "needs over {limit.with_commas()} trays"
+      :too_many_trays(step_budget) => "needs over {step_budget.with_commas()} trays"
       :beyond_precision => "the steps are too small to calculate"
     }
   }
@@ -96,7 +97,7 @@ pub fn Column.design(
   self,
   reflux: F64,
   efficiency: Efficiency = ideal,
-  max_trays: Int = tray_limit,
+  step_budget: Int = full_step_budget,
 ) -> Design {
   // Reflux at or below the minimum gets no design, and none beyond the margin is called too little.
   claim if reflux <= @minimum.ratio { fails NoDesign.too_little_reflux }
@@ -148,7 +149,7 @@ pub fn Column.design(
 
   entries = entry_vapors(@separation, reflux)
   reboiler = @separation.curve.point_at(@separation.bottoms.fraction)
-  zone = best_zone(@separation, reflux, efficiency, entries, reboiler, max_trays)
+  zone = best_zone(@separation, reflux, efficiency, entries, reboiler, step_budget)
 
   // Trays are counted from the bottom here. Each feed starts on the lowest, and moves up with the
   // staircase until it enters or reaches the top.
@@ -173,7 +174,7 @@ pub fn Column.design(
     tray = step_up(@separation, reflux, efficiency, levels.map(level => level > trays.size), below)
     trays.push(tray)
     if tray.vapor >= @separation.distillate.fraction { break }
-    if trays.size >= max_trays { fail NoDesign.too_many_trays(max_trays) }
+    if trays.size >= step_budget { fail NoDesign.too_many_trays(step_budget) }
 
     spec before = levels
     for at in 0..levels.size {
@@ -253,11 +254,11 @@ fn best_zone(
   efficiency: Efficiency,
   entries: [F64],
   reboiler: Point,
-  max_trays: Int,
+  step_budget: Int,
 ) -> FeedZone {
   claim never fails NoDesign.too_little_reflux
 
-  anywhere = FeedZone { lowest: 1, highest: max_trays }
+  anywhere = FeedZone { lowest: 1, highest: step_budget }
   if efficiency.top == efficiency.bottom { return anywhere }
 
   (all_above, none_above) = (entries.map(_ => true), entries.map(_ => false))
@@ -267,7 +268,7 @@ fn best_zone(
   var level = 1
   while fed.top.vapor < separation.distillate.fraction {
     // No column will do. This one shows why, where `fed` may just be stuck at a pinch of its own.
-    if level >= max_trays { return feeding.zone }
+    if level >= step_budget { return feeding.zone }
 
     level += 1
     is_above = entries.map(entry => feeding.top.vapor < entry)

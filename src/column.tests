@@ -74,17 +74,17 @@ test "stepping stops when there would be no end of trays" {
   expect column.design(1e9) fails :too_many_trays(100_000)
 }
 
-test "the limit counts real trays" {
+test "the step budget counts real trays" {
   column = Column(Separation(ideal_curve(1.002), [half_and_half], 0.99, 0.01))
   expect column.design(1e9).trays.size < 5000
   expect column.design(1e9, efficiency_of(1, each(1, 2))) fails :too_many_trays(100_000)
 }
 
-test "a column that's too tall is called so, even if an early feed would get it stuck" {
+test "a column that outruns the step budget says so, even if an early feed would get it stuck" {
   curve = curve_of([(0.01, 0.03), (0.02, 0.03), (0.03, ideal_vapor(1.5, 0.03))])
   feed = Feed { flow: 1.0, fraction: 0.040224, q: 0.0 }
   column = Column(Separation(curve, [feed], 0.996, 0.0004))
-  expect column.design(82.3, efficiency_of(9, 1), max_trays: 500) fails :too_many_trays(500)
+  expect column.design(82.3, efficiency_of(9, 1), step_budget: 500) fails :too_many_trays(500)
 }
 
 test "a real tray's step that's lost in rounding gets no design" {
@@ -94,7 +94,7 @@ test "a real tray's step that's lost in rounding gets no design" {
   expect column.design(1e17, efficiency_of(each(1, 2), 1)) fails :beyond_precision
 }
 
-test "a column may have just as many trays as the limit" {
+test "a column may have just as many trays as the step budget" {
   column = ideal_column([half_and_half], 0.95, 0.05)
   efficiency = each(efficiency_of(90, 30), efficiency_of(30, 90))
   design = column.design(3.0, efficiency)
@@ -234,7 +234,7 @@ fn check_design(separation: Separation, excess: Percent, efficiency: Efficiency,
   }
 
   reflux = reflux_above_minimum(column, excess)
-  design = column.design(reflux, efficiency, max_trays: 500) catch reason {
+  design = column.design(reflux, efficiency, step_budget: 500) catch reason {
     // A real tray's share of a tiny step can be lost in rounding, where the whole step isn't.
     step = least_lift(separation) * min(efficiency.top, efficiency.bottom)
     expect reason == :too_many_trays(500)
@@ -309,7 +309,7 @@ test "no other feed trays save a tray, however lean or cold the feeds are" (
   reflux = column.minimum.ratio + (1.0 + column.minimum.ratio) / 10.0.powi(closeness)
   efficiency = efficiencies.map(((top, bottom)) => efficiency_of(top, each(top, bottom))) else ideal
   (separation, purity) = (column.separation, column.separation.distillate.fraction)
-  design = column.design(reflux, efficiency, max_trays: 500) catch reason {
+  design = column.design(reflux, efficiency, step_budget: 500) catch reason {
     expect reason == :too_many_trays(500)
     expect best_vapor(separation, reflux, efficiency, 500) < purity
     return
@@ -347,15 +347,15 @@ test "lowering an efficiency never saves a tray" (
     (efficiency_of(high, low), efficiency_of(high, high)),
     (efficiency_of(high, other), ideal),
   ] {
-    design = column.design(reflux, worse, max_trays: 2000) catch :too_many_trays(_) { continue }
+    design = column.design(reflux, worse, step_budget: 2000) catch :too_many_trays(_) { continue }
     expect column.design(reflux, better).trays.size <= design.trays.size
   }
 }
 
-test "a curve that hugs the diagonal really needs more trays than the limit" {
+test "a curve that hugs the diagonal really needs more trays than the step budget" {
   curve = curve_of([(0.01, 0.02), (0.02, ideal_vapor(1.5, 0.02))])
   column = Column(Separation(curve, [Feed { flow: 1.0, fraction: 0.01392, q: 0.0 }], 0.996, 0.004))
   reflux = 1.0005 * column.minimum.ratio
   expect column.design(reflux) fails :too_many_trays(_)
-  expect best_vapor(column.separation, reflux, ideal, tray_limit) < 0.996
+  expect best_vapor(column.separation, reflux, ideal, full_step_budget) < 0.996
 }

@@ -1,5 +1,5 @@
 // Designs and prices a column at each choice of reflux.
-import ./column { Column, Design, NoDesign }
+import ./column { Column, Design, NoDesign, full_step_budget }
 import ./costs { Rates, TooCostly, YearlyCost, rounds_to }
 import ./efficiency { Efficiency, ideal }
 import ./numbers { round_ratio_down, round_ratio_within }
@@ -31,7 +31,12 @@ pub type Outcome = priced(Priced) | no_design(NoDesign) | too_costly
 pub data Choice { ratio: F64, outcome: Outcome }
 
 // The most trays that the user has room for. The reboiler isn't one.
-pub type TrayLimit = Int where 1 <= it <= 100_000, "must be a whole number from 1 to 100000"
+//
+// Its range ends at the step budget on purpose. If it ended lower, the count that a refusal names
+// couldn't always be given back. If it ended higher, it would promise columns that stepping gives
+// up on.
+pub type TrayLimit = Int
+  where 1 <= it <= full_step_budget, "must be a whole number from 1 to 100000"
 
 pub fn Priced.fits(self, limit: TrayLimit?) -> Bool {
   claim result == if limit is some(most) { @design.trays.size <= most } else { true }
@@ -174,11 +179,11 @@ fn Reflux.ratio_for(self, column: Column) -> F64 {
   }
 }
 
-proof fn stays_above(limit: F64, exact: F64, rounded: F64) {
-  require 9e-10 <= limit < exact, is_clearly_above(exact, limit)
-  require rounded.is_near(exact, (exact - limit) / 100.0)
+proof fn stays_above(refused: F64, exact: F64, rounded: F64) {
+  require 9e-10 <= refused < exact, is_clearly_above(exact, refused)
+  require rounded.is_near(exact, (exact - refused) / 100.0)
 
-  claim rounded > limit
+  claim rounded > refused
 
   prove -2e50 <= rounded <= 2e50
   prove if rounded < 0.0 { rounded - exact <= -exact / 2.0 }
@@ -186,8 +191,8 @@ proof fn stays_above(limit: F64, exact: F64, rounded: F64) {
 
 // The prover follows rounding only for numbers that aren't huge, and are more than a few bits
 // apart.
-spec fn is_clearly_above(ratio: F64, limit: F64) -> Bool {
-  limit < ratio <= 1e50 and limit * (1.0 + 1e-14) < ratio
+spec fn is_clearly_above(ratio: F64, refused: F64) -> Bool {
+  refused < ratio <= 1e50 and refused * (1.0 + 1e-14) < ratio
 }
 
 fn outcome_at(column: Column, ratio: F64, efficiency: Efficiency, rates: Rates) -> Outcome {

@@ -17,16 +17,16 @@ const rounding_error = 2e-15
 const negligible_ratio = 1e-10
 
 // What goes wrong at the minimum.
-pub type Limit =
+pub type Bottleneck =
   | pinch(Point)  // An operating line touches the curve here.
   | no_boilup     // The feeds bring all the vapor, and the reboiler makes none.
   | no_reflux     // Nothing does, as any reflux at all will work.
 
 pub type Ratio = F64 where 0.0 <= it <= F64.max_value()
-pub data Minimum { ratio: Ratio, limit: Limit }
+pub data Minimum { ratio: Ratio, bottleneck: Bottleneck }
 
 pub fn find(separation: Separation) -> Minimum {
-  var minimum = Minimum { ratio: 0.0, limit: :no_reflux }
+  var minimum = Minimum { ratio: 0.0, bottleneck: :no_reflux }
   minimum.raise_to(Section.stripping(separation).reflux_for(0.0), :no_boilup)
 
   for liquid in possible_pinches(separation) {
@@ -42,9 +42,9 @@ pub fn find(separation: Separation) -> Minimum {
   minimum
 }
 
-fn Minimum.raise_to(edit self, ratio: F64, limit: Limit) {
+fn Minimum.raise_to(edit self, ratio: F64, bottleneck: Bottleneck) {
   if not ratio.is_finite() { fail Impossible.beyond_precision }
-  if ratio > max(@ratio, negligible_ratio) { self = Minimum { ratio, limit } }
+  if ratio > max(@ratio, negligible_ratio) { self = Minimum { ratio, bottleneck } }
 }
 
 // The section whose operating line is furthest below this point, whatever the reflux.

@@ -62,7 +62,8 @@ fn summary(
   rows.push(["Distillate", product_text(separation.distillate, tolerance)])
   rows.push(["Bottoms", product_text(separation.bottoms, tolerance)])
   if efficiency is some(given) { rows.push(["Efficiency", efficiency_text(given)]) }
-  rows.push(["Minimum reflux", "{minimum_text(column)}, {limit_text(separation, column.minimum)}"])
+  bottleneck = bottleneck_text(separation, column.minimum)
+  rows.push(["Minimum reflux", "{minimum_text(column)}, {bottleneck}"])
   if max_trays is some(limit) { rows.push(["Tray limit", "{limit}"]) }
   for warning in warnings(separation) { rows.push(["Warning", warning]) }
   unicode.format_table(rows, [])
@@ -105,8 +106,8 @@ fn out_of_reach_text(separation: Separation, product: Product) -> Text? {
 // This rounds down, so that the figure that's printed is itself refused.
 fn minimum_text(column: Column) -> Text { ratio_text(round_ratio_down(column.highest_refused())) }
 
-fn limit_text(separation: Separation, minimum: Minimum) -> Text {
-  match minimum.limit {
+fn bottleneck_text(separation: Separation, minimum: Minimum) -> Text {
+  match minimum.bottleneck {
     :no_reflux => "so any reflux will do"
     :no_boilup => "where the reboiler would make no vapor"
     :pinch(point) => {

@@ -417,7 +417,7 @@ test "a column whose reboiler barely boils, built as printed, gives the purities
 ) {
   feed = Feed { flow: 100.0, fraction: 0.3 + F64(place) / 700.0, q: each(0.0, -1.0) }
   column = Column(Separation(ethanol_water(), [feed], 0.77, 0.3))
-  expect column.minimum.limit == :no_boilup
+  expect column.minimum.bottleneck == :no_boilup
   efficiency = each(none, some(efficiency_of(70, 50)), some(efficiency_of(50, 70)))
   check_as_printed(column, [:times_minimum(1.0 + 1.0 / 10.0.powi(decades))], efficiency)
 }
@@ -462,7 +462,7 @@ fn meets_curve_at(feed: Feed, curve: Curve, liquid: F64) -> Bool {
 
 fn check_pinch_name(separation: Separation) {
   column = Column(separation) catch :beyond_precision { return }
-  :pinch(point) = column.minimum.limit else return
+  :pinch(point) = column.minimum.bottleneck else return
   are_met = separation.feeds.map(feed => meets_curve_at(feed, separation.curve, point.liquid))
   report = summary(column, [], none, none)
   expect report.contains("a tangent pinch") == not are_met.has(true)

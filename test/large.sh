@@ -23,10 +23,10 @@ feeds=$(awk 'BEGIN { for (i = 1; i <= 40; i++) printf "-f %d,%g,%g ", i, i / 41,
 ideal_curve 1.0001 2000 > close.csv
 "$PROGRAM" close.csv -f 100,0.5 -d 0.99 -b 0.01 -r 1e14 -r 2x --heating-price 0 --cooling-price 0 > out
 grep -q '91,906 ideal trays' out || fail 'expected 91,906 trays'
-grep -q 'no design: needs over 100,000 trays' out || fail 'expected the tray limit at 2x'
+grep -q 'no design: needs over 100,000 trays' out || fail 'expected stepping to give up at 2x'
 [ "$(grep -cE '^ *[0-9]+ +0\.[0-9]+ +0\.[0-9]+' out)" -eq 91906 ] || fail 'expected every tray'
 
-# That column just fits a limit of its own height. Large figures have no commas here.
+# That column just fits a --max-trays of its own height. Large figures have no commas here.
 tallest='close.csv -f 100,0.5 -d 0.99 -b 0.01 -r 1e14 -r 2x --heating-price 0 --cooling-price 0'
 "$PROGRAM" $tallest --max-trays 91906 > limited
 grep -vx 'Tray limit      91906' limited | cmp - out || fail 'expected only the row for the limit'

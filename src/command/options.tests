@@ -1,5 +1,6 @@
 // Which options the command takes, and what it says of a wrong one.
 import server/scenarios { CommandResult, run_command }
+import ../column { full_step_budget }
 import ../main { job, refusal, two_feeds_report, with_tool }
 
 test "a wrong option is named" with scenarios {
@@ -46,6 +47,9 @@ test "a tray limit that isn't a whole number from 1 to 100000 is refused" with s
       expect outcome.stderr.contains("--max-trays")
     }
 
+    // The message spells its figure out, so it could be left behind by a new step budget.
+    expect run_command("ethanol.csv {job} --max-trays {full_step_budget + 1}")
+      == refusal(2, "--max-trays: must be a whole number from 1 to {full_step_budget} (see --help)")
     expect run_command("--help").stdout.contains("--max-trays N")
   })
 }
