@@ -28,16 +28,18 @@ pub Feed is FromText {
   }
 }
 
-// How much richer the feed is than its own share of this liquid and vapor. It's 0 on the feed's
-// q-line. The feed belongs above the places in the column where it's positive.
-pub fn Feed.surplus(self, point: Point) -> F64 {
-  @fraction - @q * point.liquid - (1.0 - @q) * point.vapor
-}
+// Where a feed belongs in the column, seen from a point on the curve.
+pub type Side = above | on_q_line | below
 
-// The most surplus that rounding can leave at a point on the q-line. The feed's own composition is
-// no guide to it, as a lean feed's q-line may meet the curve at a rich mixture.
-pub fn Feed.surplus_error(self, blur: Blur) -> F64 {
-  @q.abs() * blur.liquid + (1.0 - @q).abs() * blur.vapor
+// `blur` is how far rounding may have moved the point.
+pub fn Feed.side_of(self, point: Point, blur: Blur) -> Side {
+  // How much richer the feed is than its own share of this liquid and vapor. It's 0 on the q-line.
+  surplus = @fraction - @q * point.liquid - (1.0 - @q) * point.vapor
+
+  // The most surplus that rounding can leave there. The feed's own composition is no guide to it,
+  // as a lean feed's q-line may meet the curve at a rich mixture.
+  allowance = @q.abs() * blur.liquid + (1.0 - @q).abs() * blur.vapor
+  if surplus > allowance { :above } else if surplus < -allowance { :below } else { :on_q_line }
 }
 
 expect Feed.read("100,0.4") == Feed { flow: 100.0, fraction: 0.4, q: 1.0 }
@@ -49,3 +51,10 @@ test "a feed that's incomplete or out of range isn't read" {
 }
 
 test "a feed reads back as it prints" (feed: Feed) { expect Feed.read("{feed}") == feed }
+
+test "a point within rounding of a feed's q-line is on it" {
+  (feed, blur) = (Feed { flow: 1.0, fraction: 0.5 }, Blur { liquid: 0.125, vapor: 0.0 })
+  expect feed.side_of(Point { liquid: 0.25, vapor: 0.8 }, blur) == :above
+  expect feed.side_of(Point { liquid: each(0.375, 0.5, 0.625), vapor: 0.8 }, blur) == :on_q_line
+  expect feed.side_of(Point { liquid: 0.75, vapor: 0.8 }, blur) == :below
+}

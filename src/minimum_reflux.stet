@@ -18,9 +18,9 @@ const negligible_ratio = 1e-10
 
 // What goes wrong at the minimum.
 pub type Bottleneck =
-  | pinch(Point)  // An operating line touches the curve here.
-  | no_boilup     // The feeds bring all the vapor, and the reboiler makes none.
-  | no_reflux     // Nothing does, as any reflux at all will work.
+  | pinch(Point, feed: Int?)  // An operating line touches the curve, on a q-line or at a tangent.
+  | no_boilup                 // The feeds bring all the vapor, and the reboiler makes none.
+  | no_reflux                 // Nothing does, as any reflux at all will work.
 
 pub type Ratio = F64 where 0.0 <= it <= F64.max_value()
 pub data Minimum { ratio: Ratio, bottleneck: Bottleneck }
@@ -36,7 +36,12 @@ pub fn find(separation: Separation) -> Minimum {
     }
 
     if point.vapor >= separation.distillate.fraction { continue }  // This needs no reflux.
-    minimum.raise_to(best_section(separation, point).reflux_through(point), :pinch(point))
+    minimum.raise_to(best_section(separation, point).reflux_through(point), :pinch(point, none))
+  }
+
+  // Only the pinch that's left standing is worth naming.
+  if minimum.bottleneck is :pinch(point, _) {
+    minimum.bottleneck = :pinch(point, pinching_feed(separation, point))
   }
 
   minimum
@@ -53,7 +58,13 @@ fn Minimum.raise_to(edit self, ratio: F64, bottleneck: Bottleneck) {
 // lean feed the reflux barely moves the lower one, and can't be worked back from it.
 fn best_section(separation: Separation, point: Point) -> Section {
   blur = separation.curve.blur_at(point)
-  Section(separation, separation.feeds.map(feed => feed.surplus(point) > feed.surplus_error(blur)))
+  Section(separation, separation.feeds.map(feed => feed.side_of(point, blur) == :above))
+}
+
+// The number of the first feed whose q-line goes through this point.
+fn pinching_feed(separation: Separation, point: Point) -> Int? {
+  blur = separation.curve.blur_at(point)
+  separation.feeds.find_where(feed => feed.side_of(point, blur) == :on_q_line).map(at => at + 1)
 }
 
 fn possible_pinches(separation: Separation) -> List<F64> {

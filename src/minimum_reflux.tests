@@ -28,19 +28,20 @@ test "an ideal mixture's minimum is Underwood's, for cold, boiling and superheat
 test "a boiling feed pinches at its own composition" {
   feeds = [Feed { flow: 1.0, fraction: 0.5 }]
   minimum = find(Separation(curve_of([(0.5, 0.75)]), feeds, 0.875, 0.125))
-  expect minimum == Minimum { ratio: 0.5, bottleneck: :pinch(Point { liquid: 0.5, vapor: 0.75 }) }
+  expect minimum
+    == Minimum { ratio: 0.5, bottleneck: :pinch(Point { liquid: 0.5, vapor: 0.75 }, 1) }
 }
 
 test "near its azeotrope, ethanol pinches far above the feed" {
   minimum = find(Separation(ethanol_water(), [Feed { flow: 100.0, fraction: 0.2337 }], 0.86, 0.02))
   expect minimum.ratio > 1.5 * (0.86 - 0.5445) / (0.5445 - 0.2337)
-  expect minimum.bottleneck is :pinch(point) and 0.7 < point.liquid < 0.86
+  expect minimum.bottleneck is :pinch(point, none) and 0.7 < point.liquid < 0.86
 }
 
 test "a curve that sags can pinch below the feed" {
   curve = curve_of([(0.1, 0.11), (0.2, 0.3), (0.5, 0.85)])
   minimum = find(Separation(curve, [Feed { flow: 100.0, fraction: 0.5 }], 0.9, 0.01))
-  expect minimum.bottleneck is :pinch(point) and point.liquid < 0.2
+  expect minimum.bottleneck is :pinch(point, none) and point.liquid < 0.2
 }
 
 test "with a vapor feed, the reboiler can stop before anything pinches" {
@@ -105,7 +106,7 @@ fn check_minimum(separation: Separation, blur: F64) {
   var liquids = even + gaps.map(gap => low + gap) + gaps.map(gap => high - gap)
 
   // So is the stretch that a minimum that's slightly low would cut off.
-  if minimum.bottleneck is :pinch(point) {
+  if minimum.bottleneck is :pinch(point, _) {
     near = gaps.flat_map(gap => [point.liquid - gap, point.liquid + gap])
     liquids.append(near.filter(liquid => low < liquid < high))
   }
@@ -116,7 +117,7 @@ fn check_minimum(separation: Separation, blur: F64) {
 
   vapor_fed = separation.feeds.sum(feed => (1.0 - feed.q) * feed.flow)
   match minimum.bottleneck {
-    :pinch(point) =>
+    :pinch(point, _) =>
       expect clearance(separation, minimum.ratio - margin, point.liquid) <= blur * point.liquid
     :no_boilup => expect (minimum.ratio - margin + 1.0) * separation.distillate.flow < vapor_fed
     :no_reflux => expect minimum.ratio == 0.0

@@ -5,7 +5,7 @@ import ./comparison { Choice, Outcome, Priced, TrayLimit }
 import ./costs { Rates }
 import ./curve { Point }
 import ./efficiency { Efficiency }
-import ./minimum_reflux { Minimum }
+import ./minimum_reflux { Bottleneck }
 import ./numbers {
   amount_text, amount_text_within, fraction_text, fraction_text_apart, given_amount_text,
   given_fraction_text, given_places, ratio_text, round_ratio_down, share_text,
@@ -62,7 +62,7 @@ fn summary(
   rows.push(["Distillate", product_text(separation.distillate, tolerance)])
   rows.push(["Bottoms", product_text(separation.bottoms, tolerance)])
   if efficiency is some(given) { rows.push(["Efficiency", efficiency_text(given)]) }
-  bottleneck = bottleneck_text(separation, column.minimum)
+  bottleneck = bottleneck_text(column.minimum.bottleneck)
   rows.push(["Minimum reflux", "{minimum_text(column)}, {bottleneck}"])
   if max_trays is some(limit) { rows.push(["Tray limit", "{limit}"]) }
   for warning in warnings(separation) { rows.push(["Warning", warning]) }
@@ -106,22 +106,17 @@ fn out_of_reach_text(separation: Separation, product: Product) -> Text? {
 // This rounds down, so that the figure that's printed is itself refused.
 fn minimum_text(column: Column) -> Text { ratio_text(round_ratio_down(column.highest_refused())) }
 
-fn bottleneck_text(separation: Separation, minimum: Minimum) -> Text {
-  match minimum.bottleneck {
+fn bottleneck_text(bottleneck: Bottleneck) -> Text {
+  match bottleneck {
     :no_reflux => "so any reflux will do"
     :no_boilup => "where the reboiler would make no vapor"
-    :pinch(point) => {
-      place = "x = {fraction_text(point.liquid)}, y = {fraction_text(point.vapor)}"
-      blur = separation.curve.blur_at(point)
-      feed =
-        separation.feeds.find_where(feed => feed.surplus(point).abs() <= feed.surplus_error(blur))
-      if feed is some(at) {
-        "pinched by feed {at + 1} at {place}"
-      } else {
-        "a tangent pinch at {place}"
-      }
-    }
+    :pinch(point, some(number)) => "pinched by feed {number} at {point_text(point)}"
+    :pinch(point, none) => "a tangent pinch at {point_text(point)}"
   }
+}
+
+fn point_text(point: Point) -> Text {
+  "x = {fraction_text(point.liquid)}, y = {fraction_text(point.vapor)}"
 }
 
 fn cost_table(

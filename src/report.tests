@@ -462,7 +462,7 @@ fn meets_curve_at(feed: Feed, curve: Curve, liquid: F64) -> Bool {
 
 fn check_pinch_name(separation: Separation) {
   column = Column(separation) catch :beyond_precision { return }
-  :pinch(point) = column.minimum.bottleneck else return
+  :pinch(point, _) = column.minimum.bottleneck else return
   are_met = separation.feeds.map(feed => meets_curve_at(feed, separation.curve, point.liquid))
   report = summary(column, [], none, none)
   expect report.contains("a tangent pinch") == not are_met.has(true)
