@@ -27,8 +27,20 @@ pub Reflux is FromText {
 }
 
 pub data Priced { design: Design, boiled: F64, cost: YearlyCost }
-pub type Outcome = priced(Priced) | no_design(NoDesign) | too_costly
+pub type Outcome = priced(Priced) | unpriced(Reason)
 pub data Choice { ratio: F64, outcome: Outcome }
+
+// Why a choice has no price.
+pub type Reason = no_design(NoDesign) | too_costly
+
+pub Reason is Shown {
+  fn text(self) -> Text {
+    match self {
+      :no_design(reason) => "{reason}"
+      :too_costly => "the cost is too large to count"
+    }
+  }
+}
 
 // The most trays that the user has room for. The reboiler isn't one.
 //
@@ -99,8 +111,9 @@ spec fn is_outcome_at(
   boiled = Section.stripping(column.separation).vapor_flow(ratio)
   condensed = (ratio + 1.0) * column.separation.distillate.flow
   match outcome {
-    :no_design(reason) => column.design(ratio, efficiency) fails actual and actual == reason
-    :too_costly => column.design(ratio, efficiency) returns design
+    :unpriced(:no_design(reason)) =>
+      column.design(ratio, efficiency) fails actual and actual == reason
+    :unpriced(:too_costly) => column.design(ratio, efficiency) returns design
       and rates.yearly_cost(design.trays.size, boiled, condensed) fails _
     :priced(priced) => column.design(ratio, efficiency) returns design
       and identical(priced.design, design)
@@ -199,11 +212,11 @@ fn outcome_at(column: Column, ratio: F64, efficiency: Efficiency, rates: Rates) 
   claim is_outcome_at(column, ratio, efficiency, rates, result)
   claim if result is :priced(priced) { is_sound(column, ratio, efficiency, rates, priced) }
 
-  design = column.design(ratio, efficiency) catch reason { return :no_design(reason) }
+  design = column.design(ratio, efficiency) catch reason { return :unpriced(:no_design(reason)) }
   boiled = Section.stripping(column.separation).vapor_flow(ratio)
   condensed = (ratio + 1.0) * column.separation.distillate.flow
   cost = rates.yearly_cost(design.trays.size, boiled, condensed) catch TooCostly(_) {
-    return :too_costly
+    return :unpriced(:too_costly)
   }
 
   :priced(Priced { design, boiled, cost })

@@ -34,7 +34,7 @@ test "the choices are sorted, and those at or below the minimum get no design" {
   ]
   choices = compare(one_feed_column(1.0, 0.95), given, rates)
   expect choices.map(choice => choice.ratio.round_to(9)) == [0.0, 1.1, 2.2, 3.0]
-  expect choices.map(choice => choice.outcome is :no_design(:too_little_reflux))
+  expect choices.map(choice => choice.outcome is :unpriced(:no_design(:too_little_reflux)))
     == [true, true, false, false]
 }
 
@@ -79,7 +79,7 @@ test "more reflux never takes more trays or less heat" (job: Job) {
   choices = compare(Column(job.separation()), [], rates)
   for at in 1..choices.size {
     :priced(less) = choices[at - 1].outcome else {
-      expect choices[at - 1].outcome is :no_design(:too_many_trays(_))
+      expect choices[at - 1].outcome is :unpriced(:no_design(:too_many_trays(_)))
       continue
     }
 

@@ -1,7 +1,7 @@
 // The text that the command prints.
 import unicode
 import ./column { Column, Design }
-import ./comparison { Choice, Outcome, Priced, TrayLimit }
+import ./comparison { Choice, Priced, TrayLimit }
 import ./costs { Rates }
 import ./curve { Point }
 import ./efficiency { Efficiency }
@@ -38,7 +38,11 @@ pub fn no_design(column: Column, choices: [Choice], max_trays: TrayLimit?) -> Te
     "no design fits --max-trays {limit}: the shortest needs {shortest.design.trays.size} trays, "
       + "at reflux {ratio_text(shortest.design.reflux)}"
   } else {
-    reasons = choices.map(choice => "{ratio_text(choice.ratio)} ({reason_text(choice.outcome)})")
+    reasons = choices.filter_map(choice => {
+      :unpriced(why) = choice.outcome else return none
+      "{ratio_text(choice.ratio)} ({why})"
+    })
+
     "no design at reflux {reasons.join(" or ")}; the minimum reflux is {minimum_text(column)}"
   }
 
@@ -142,16 +146,19 @@ fn cost_table(
       ratio_text(choice.ratio),
       if multiple.is_finite() { multiple.to_fixed(2) } else { "-" },
     ]
-    if choice.outcome is :priced(priced) {
-      if is_real { row.push(ideal_count_text(column, choice.ratio)) }
-      row.append(cost_cells(priced, rates))
-      if not priced.fits(max_trays) { row.push("too tall") }
-      if choice.ratio == best.design.reflux {
-        row.push(if is_cheapest { "cheapest" } else { "cheapest that fits" })
+    match choice.outcome {
+      :priced(priced) => {
+        if is_real { row.push(ideal_count_text(column, choice.ratio)) }
+        row.append(cost_cells(priced, rates))
+        if not priced.fits(max_trays) { row.push("too tall") }
+        if choice.ratio == best.design.reflux {
+          row.push(if is_cheapest { "cheapest" } else { "cheapest that fits" })
+        }
       }
-    } else {
-      row.grow_to(rows[0].size, "-")
-      row.push("no design: {reason_text(choice.outcome)}")
+      :unpriced(reason) => {
+        row.grow_to(rows[0].size, "-")
+        row.push("no design: {reason}")
+      }
     }
 
     rows.push(row)
@@ -200,14 +207,6 @@ fn cost_cells(priced: Priced, rates: Rates) -> List<Text> {
     priced.cost.cooling.with_commas(),
     priced.cost.total().with_commas(),
   ]
-}
-
-fn reason_text(outcome: Outcome) -> Text {
-  match outcome {
-    :no_design(reason) => "{reason}"
-    :too_costly => "the cost is too large to count"
-    :priced(_) => panic("only a choice with no design has a reason")
-  }
 }
 
 fn tray_table(separation: Separation, design: Design, is_real: Bool) -> Text {
