@@ -7,8 +7,9 @@ import ./comparison { Reflux, TrayLimit }
 import ./costs { Hours, LatentHeat, Price, Rates }
 import ./curve { Fraction }
 import ./curve_file
-import ./efficiency { Efficiency, ideal }
+import ./efficiency { Efficiency }
 import ./feed { Feed }
+import ./plan { Plan, Request }
 import ./report
 import ./separation { Separation }
 
@@ -40,14 +41,16 @@ Options is cli.Cli {
   efficiency as "--efficiency E"
 }
 
-fn Options.rates(self) -> Rates {
-  Rates {
+fn Options.request(self) -> Request {
+  rates = Rates {
     tray_price: @tray_price,
     heating_price: @heating_price,
     cooling_price: @cooling_price,
     latent_heat: @latent_heat,
     hours: @hours,
   }
+
+  Request { refluxes: @refluxes, rates, efficiency: @efficiency, max_trays: @max_trays }
 }
 
 // Each case holds the message for the user.
@@ -55,8 +58,8 @@ type Failure = no_design(Text) | bad_input(Text) | lost_output(Text)
 
 fn run(options: Options) {
   // The column that's reported never has more trays than the user's limit.
-  claim before report.text(best: shown) {
-    if options.max_trays is some(limit) { shown.design.trays.size <= limit }
+  claim before report.text(plan: shown) {
+    if options.max_trays is some(limit) { shown.best.design.trays.size <= limit }
   }
 
   file = io.read(options.curve.path()) catch e { fail Failure.bad_input(e.unquoted()) }
@@ -65,13 +68,11 @@ fn run(options: Options) {
     fail Failure.no_design("{e}")
   }
 
-  choices =
-    comparison.compare(column, options.refluxes, options.rates(), options.efficiency else ideal)
-  best = comparison.cheapest(choices, options.max_trays)
-    else fail Failure.no_design(report.no_design(column, choices, options.max_trays))
+  plan = Plan(column, options.request()) catch no_plan {
+    fail Failure.no_design(report.no_design(column, no_plan))
+  }
 
-  output =
-    report.text(column, options.rates(), choices, best, options.efficiency, options.max_trays)
+  output = report.text(plan)
   io.with_stdout(add => add(output)) catch e {
     fail Failure.lost_output("the output is incomplete: {e}")
   }

@@ -1,5 +1,5 @@
 // These tests go by the printed figures alone, as an engineer would.
-import ./comparison { Reflux }
+import ./comparison { Reflux, TrayLimit }
 import ./curve { Curve }
 import ./efficiency { ideal }
 import ./feed { Feed }
@@ -21,9 +21,14 @@ fn printed(
   efficiency: Efficiency? = none,
   max_trays: TrayLimit? = none,
 ) -> Text {
-  choices = comparison.compare(column, given, default_rates, efficiency else ideal)
-  best = comparison.cheapest(choices, max_trays) else return no_design(column, choices, max_trays)
-  text(column, default_rates, choices, best, efficiency, max_trays)
+  request = Request { refluxes: given, rates: default_rates, efficiency, max_trays }
+  text(Plan(column, request) catch no_plan { return no_design(column, no_plan) })
+}
+
+// The top of the report, for a column that needn't have any design.
+fn printed_summary(column: Column) -> Text {
+  request = Request { refluxes: [], rates: default_rates, efficiency: none, max_trays: none }
+  summary(column, request, spare_vapor: 1.0)
 }
 
 // The words in each row of the table that has this heading.
@@ -386,7 +391,9 @@ test "in any unit of money, the pick is within rounding of the cheapest, or ther
   choices = comparison.compare(column, given, scaled)
   max_trays = limit.map(most => TrayLimit(most))
   best = comparison.cheapest(choices, max_trays) else return
-  report = text(column, scaled, choices, best, none, max_trays)
+  plan = Plan(column, Request { refluxes: given, rates: scaled, efficiency: none, max_trays })
+  expect plan.best == best
+  report = text(plan)
 
   // Rounding three parts moves each total by up to 1.5, which between two of 100 is about 3%.
   cost = exact_cost(column.separation, best.design, unit)
@@ -436,7 +443,7 @@ test "a report's azeotropes and last measurements are on the right sides of its 
   separation = job.separation()
   column = Column(separation) catch :beyond_precision { return }
   (low, high) = (separation.bottoms.fraction, separation.distillate.fraction)
-  report = summary(column, [], none, none)
+  report = printed_summary(column)
 
   // The first figure on the line counts the mixtures.
   shown = figures(report, "Curve")[1..]
@@ -464,7 +471,7 @@ fn check_pinch_name(separation: Separation) {
   column = Column(separation) catch :beyond_precision { return }
   :pinch(point, _) = column.minimum.bottleneck else return
   are_met = separation.feeds.map(feed => meets_curve_at(feed, separation.curve, point.liquid))
-  report = summary(column, [], none, none)
+  report = printed_summary(column)
   expect report.contains("a tangent pinch") == not are_met.has(true)
   if report.cut_text("pinched by feed ").1 is some(rest) {
     expect are_met[whole_number(rest.cut(' ').0) - 1]

@@ -185,6 +185,17 @@ pub fn Separation.new(
   }
 }
 
+// The outermost mixture at this product's end, if its purity lies past that. From there the fit
+// just heads for the pure liquid, and could miss an azeotrope.
+pub fn Separation.last_measured_before(self, product: Product) -> F64? {
+  segments = @curve.segments
+  (leanest, richest) = (segments[0].end.liquid, segments[segments.size - 1].start.liquid)
+  match product {
+    :distillate => if @distillate.fraction > richest { richest } else { none }
+    :bottoms => if @bottoms.fraction < leanest { leanest } else { none }
+  }
+}
+
 // Where the two outermost mixtures at this product's end head for an azeotrope, if that's at or
 // before its purity. It's only a guess, so no job is refused for it.
 pub fn Separation.suspected_azeotrope(self, product: Product) -> F64? {
