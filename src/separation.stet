@@ -6,6 +6,10 @@ import ./numbers { fraction_text_apart, given_fraction_text }
 // A purity or a feed this close to an azeotrope is at it. Only rounding could tell them apart.
 const azeotrope_margin = 1e-12
 
+// The same margin, as NOTES.md promises it. Only the claims use this one, so that a slip in the
+// code's figure fails a proof, and doesn't move the claims along with it.
+const promised_margin = 1e-12
+
 pub data Stream { flow: F64, fraction: Fraction }
 
 // How much of a feed's flow leaves as each product.
@@ -92,32 +96,31 @@ pub fn Separation.new(
 
   // That one is in the way, and none that's in the way is nearer the feeds.
   claim if fails Impossible.beyond_azeotrope(_, _, named) {
-    bottoms - 1e-12 <= named <= distillate + 1e-12 and every other in (old curve).azeotropes {
-      not (bottoms <= other <= distillate
-        and (other - mixed_fraction(old feeds)).abs() < (named - mixed_fraction(old feeds)).abs())
-    }
+    is_nearest_in_the_way(
+      named,
+      (old curve).azeotropes,
+      bottoms,
+      distillate,
+      mixed_fraction(old feeds),
+    )
   }
 
   // A feed is never blamed alone while an azeotrope parts any of them from the purities.
   claim if fails Impossible.feed_not_between(_) {
-    every feed in old feeds {
-      not (old curve).azeotropes.any(it => parts(it, feed.fraction, bottoms, distillate))
-    }
+    is_none_parted(old feeds, (old curve).azeotropes, bottoms, distillate)
   }
 
   // The refusal names the first such feed, and the nearest azeotrope that parts it.
   claim if fails Impossible.feed_cut_off(number, named, _) {
     1 <= number <= (old feeds).size
-      and (old curve).azeotropes.has(named)
-      and parts(named, (old feeds)[number - 1].fraction, bottoms, distillate)
-      and (every other in (old curve).azeotropes {
-        feed = (old feeds)[number - 1].fraction
-        not (parts(other, feed, bottoms, distillate)
-          and (other - feed).abs() < (named - feed).abs())
-      })
-      and (every earlier in (old feeds)[..number - 1] {
-        not (old curve).azeotropes.any(it => parts(it, earlier.fraction, bottoms, distillate))
-      })
+      and is_nearest_parting(
+        named,
+        (old curve).azeotropes,
+        (old feeds)[number - 1].fraction,
+        bottoms,
+        distillate,
+      )
+      and is_none_parted((old feeds)[..number - 1], (old curve).azeotropes, bottoms, distillate)
   }
 
   // A job with nothing wrong is accepted.
@@ -126,7 +129,7 @@ pub fn Separation.new(
       and (old feeds).all(feed => bottoms < feed.fraction < distillate)
       and (old curve).vapor_over((old feeds)[0].fraction) > (old feeds)[0].fraction
       and not (old curve).azeotropes.any(
-        azeotrope => bottoms - 1e-12 <= azeotrope <= distillate + 1e-12
+        azeotrope => bottoms - promised_margin <= azeotrope <= distillate + promised_margin
       ) {
     succeeds
   }
@@ -139,8 +142,20 @@ pub fn Separation.new(
     lists_what_is_shown(curve, measured, bottoms, distillate)
   }
 
+  check_purities(curve.azeotropes, feeds, bottoms, distillate)
+  check_feeds(curve.azeotropes, feeds, bottoms, distillate)
+  check_volatile(curve, feeds[0].fraction)
+
+  splits = feeds.map(feed => split_by_lever_rule(feed, bottoms, distillate))
+  top = Stream { flow: splits.sum(split => split.to_top), fraction: distillate }
+  bottom = Stream { flow: splits.sum(split => split.to_bottom), fraction: bottoms }
+  Separation { curve, feeds, splits, distillate: top, bottoms: bottom }
+}
+
+// Refuses a purity that's at or beyond an azeotrope, or else one that's perfect.
+fn check_purities(azeotropes: [F64], feeds: [Feed], bottoms: Fraction, distillate: Fraction) {
   mixed = mixed_fraction(feeds)
-  if azeotrope_in_the_way(curve.azeotropes, bottoms, distillate, mixed) is some(azeotrope) {
+  if azeotrope_in_the_way(azeotropes, bottoms, distillate, mixed) is some(azeotrope) {
     if azeotrope >= mixed {
       fail Impossible.beyond_azeotrope(:distillate, distillate, azeotrope)
     }
@@ -150,38 +165,34 @@ pub fn Separation.new(
 
   if distillate == 1.0 { fail Impossible.pure(:distillate) }
   if bottoms == 0.0 { fail Impossible.pure(:bottoms) }
-  if feeds.find_where(feed => not (bottoms < feed.fraction < distillate)) is some(at) {
-    for index, feed in feeds {
-      azeotrope =
-        parting_azeotrope(feed.fraction, curve.azeotropes, bottoms, distillate) else continue
-      to_purities = max(bottoms - azeotrope, azeotrope - distillate)
-      clearance = min(to_purities, (azeotrope - feed.fraction).abs())
-      fail Impossible.feed_cut_off(index + 1, azeotrope, clearance)
-    }
+}
 
+// Refuses a feed that isn't between the purities. One that an azeotrope cuts off is named first.
+fn check_feeds(azeotropes: [F64], feeds: [Feed], bottoms: Fraction, distillate: Fraction) {
+  for at, feed in feeds {
+    if bottoms < feed.fraction < distillate { continue }  // This spares a good job the search.
+    azeotrope = parting_azeotrope(feed.fraction, azeotropes, bottoms, distillate) else continue
+    to_purities = max(bottoms - azeotrope, azeotrope - distillate)
+    clearance = min(to_purities, (azeotrope - feed.fraction).abs())
+    fail Impossible.feed_cut_off(at + 1, azeotrope, clearance)
+  }
+
+  if feeds.find_where(feed => not (bottoms < feed.fraction < distillate)) is some(at) {
     fail Impossible.feed_not_between(at + 1)
   }
+}
 
-  // With no azeotrope between the products, the curve stays on one side of the diagonal.
-  if curve.vapor_over(feeds[0].fraction) <= feeds[0].fraction {
-    fail Impossible.not_volatile(feeds[0].fraction)
-  }
+// With no azeotrope between the products, the curve stays on one side of the diagonal there. So any
+// one liquid between them shows which side that is.
+fn check_volatile(curve: Curve, liquid: Fraction) {
+  if curve.vapor_over(liquid) <= liquid { fail Impossible.not_volatile(liquid) }
+}
 
-  // The lever rule splits each feed between the products.
+fn split_by_lever_rule(feed: Feed, bottoms: Fraction, distillate: Fraction) -> Split {
   span = distillate - bottoms
-  splits = feeds.map(feed => Split {
+  Split {
     to_top: feed.flow * ((feed.fraction - bottoms) / span),
     to_bottom: feed.flow * ((distillate - feed.fraction) / span),
-  })
-
-  top_flow = splits.sum(split => split.to_top)
-  bottom_flow = splits.sum(split => split.to_bottom)
-  Separation {
-    curve,
-    feeds,
-    splits,
-    distillate: Stream { flow: top_flow, fraction: distillate },
-    bottoms: Stream { flow: bottom_flow, fraction: bottoms },
   }
 }
 
@@ -229,6 +240,19 @@ fn mixed_fraction(feeds: [Feed]) -> F64 {
   feeds.sum(feed => feed.flow * feed.fraction) / feeds.sum(feed => feed.flow)
 }
 
+// Whether `named` lies between the purities, and no azeotrope that does is nearer the feed.
+spec fn is_nearest_in_the_way(
+  named: F64,
+  azeotropes: [F64],
+  bottoms: F64,
+  distillate: F64,
+  feed: F64,
+) -> Bool {
+  bottoms - promised_margin <= named <= distillate + promised_margin and every other in azeotropes {
+    not (bottoms <= other <= distillate and (other - feed).abs() < (named - feed).abs())
+  }
+}
+
 // Of the azeotropes between the two products, the one that's met first on the way from the feed.
 fn azeotrope_in_the_way(
   azeotropes: [F64],
@@ -238,13 +262,8 @@ fn azeotrope_in_the_way(
 ) -> F64? {
   claim if azeotropes.any(azeotrope => bottoms <= azeotrope <= distillate) { result is not none }
   claim if result is some(nearest) {
-    azeotropes.has(nearest) and bottoms - 1e-12 <= nearest <= distillate + 1e-12
-  }
-
-  claim if result is some(nearest) {
-    every other in azeotropes {
-      not (bottoms <= other <= distillate and (other - feed).abs() < (nearest - feed).abs())
-    }
+    azeotropes.has(nearest)
+      and is_nearest_in_the_way(nearest, azeotropes, bottoms, distillate, feed)
   }
 
   azeotropes
@@ -254,7 +273,26 @@ fn azeotrope_in_the_way(
 
 // Whether the azeotrope lies between the feed and the purities, and the feed isn't at it.
 spec fn parts(azeotrope: F64, feed: F64, bottoms: F64, distillate: F64) -> Bool {
-  feed + 1e-12 < azeotrope < bottoms or distillate < azeotrope < feed - 1e-12
+  feed + promised_margin < azeotrope < bottoms or distillate < azeotrope < feed - promised_margin
+}
+
+spec fn is_none_parted(feeds: [Feed], azeotropes: [F64], bottoms: F64, distillate: F64) -> Bool {
+  every feed in feeds {
+    not azeotropes.any(it => parts(it, feed.fraction, bottoms, distillate))
+  }
+}
+
+// Whether `named` is an azeotrope that parts the feed from the purities, and no nearer one does.
+spec fn is_nearest_parting(
+  named: F64,
+  azeotropes: [F64],
+  feed: F64,
+  bottoms: F64,
+  distillate: F64,
+) -> Bool {
+  azeotropes.has(named) and parts(named, feed, bottoms, distillate) and every other in azeotropes {
+    not (parts(other, feed, bottoms, distillate) and (other - feed).abs() < (named - feed).abs())
+  }
 }
 
 // The first azeotrope that's passed on the way from a feed to the purities.
@@ -266,14 +304,7 @@ fn parting_azeotrope(
 ) -> F64? {
   claim (result is not none) == azeotropes.any(it => parts(it, feed, bottoms, distillate))
   claim if result is some(nearest) {
-    azeotropes.has(nearest) and parts(nearest, feed, bottoms, distillate)
-  }
-
-  claim if result is some(nearest) {
-    every other in azeotropes {
-      not (parts(other, feed, bottoms, distillate)
-        and (other - feed).abs() < (nearest - feed).abs())
-    }
+    is_nearest_parting(nearest, azeotropes, feed, bottoms, distillate)
   }
 
   azeotropes
