@@ -303,14 +303,23 @@ fn step_or_stay(
 // For each feed, the vapor composition at which the operating lines on its two sides cross. Above
 // that, the line that has the feed below it makes the longer step. The feeds' order depends on the
 // reflux when their q-lines cross, so this follows the lines down to see which comes next.
+//
+// The two lines cross on the feed's q-line, so it's enough to find where the upper one meets that.
+// Take a section with liquid flow L and net flow N, and a feed of composition z:
+//
+//   its operating line is  L (y - x) = carried_past(y) = carried_past(z) - N (y - z)
+//   the feed's q-line is   y - z = q (y - x)
+//   so they meet at        y = z + q carried_past(z) / (L + q N)
+//
+// The divisor, L + q N, is the feed's approach. It's positive if the operating line, followed down
+// the column, is heading across the q-line to the side where the feed belongs above it.
 fn entry_vapors(separation: Separation, reflux: F64) -> List<F64> {
   claim never fails NoDesign.too_little_reflux
 
   feeds = separation.feeds
   var entries = List.filled(feeds.size, 0.0), is_above = List.filled(feeds.size, false)
 
-  // How fast the operating line closes on each q-line: the liquid flow, plus q times the net flow.
-  // Under a cold, lean feed those two all but cancel, so it's summed from the top instead.
+  // In the top section, L is the reflux times the distillate's flow, and N is that flow itself.
   var approaches = feeds.map(feed => (reflux + feed.q) * separation.distillate.flow)
   var ceiling = F64.infinity()
   for _ in feeds {
@@ -331,6 +340,10 @@ fn entry_vapors(separation: Separation, reflux: F64) -> List<F64> {
     ceiling = min(ceiling, highest)
     entries[entering] = ceiling
     is_above[entering] = true
+
+    // Under a feed of flow F, L is greater by its own q times F, and N is less by F. Those two
+    // changes cancel for a feed with the same q, and here they do so exactly. Working L + q N out
+    // afresh would lose it to rounding under a cold, lean feed, whose F dwarfs the distillate.
     for at, feed in feeds {
       approaches[at] += (feeds[entering].q - feed.q) * feeds[entering].flow
     }

@@ -54,12 +54,23 @@ fn Section.liquid_flow(self, reflux: F64) -> F64 { @vapor_flow(reflux) - @net_fl
 
 // The operating line: the liquid that comes down past this vapor on its way up.
 pub fn Section.liquid_passing(self, vapor: F64, reflux: F64) -> F64 {
-  vapor - (@net_light() - @net_flow() * vapor) / @liquid_flow(reflux)
+  vapor - @carried_past_from_net(vapor) / @liquid_flow(reflux)
 }
 
-// How much more of the recovered liquid goes up than if the net flow had this composition.
+// How much more of the recovered liquid goes up than if the net flow had this composition. At a
+// point (x, y) on the operating line, the balance makes that L (y - x) for the composition y, and
+// V (y - x) for the composition x, where L and V are the liquid and vapor flows.
+//
+// Between the two purities neither term is negative, so no digits are lost in adding them.
 pub fn Section.carried_past(self, fraction: F64) -> F64 {
   @rising.flow * (@rising.fraction - fraction) + @falling.flow * (fraction - @falling.fraction)
+}
+
+// On paper this is `carried_past`, multiplied out. It rounds differently, and no better, since its
+// terms all but cancel near a purity. It's kept because the trays and the minimum reflux are
+// printed from it, and the other form would change their last digits, which can tip an exact tie.
+fn Section.carried_past_from_net(self, fraction: F64) -> F64 {
+  @net_light() - @net_flow() * fraction
 }
 
 // The reflux ratio at which this much vapor rises through the section.
@@ -69,5 +80,5 @@ pub fn Section.reflux_for(self, vapor_flow: F64) -> F64 {
 
 // The reflux ratio at which the section's operating line goes through this point.
 pub fn Section.reflux_through(self, point: Point) -> F64 {
-  @reflux_for((@net_light() - @net_flow() * point.liquid) / (point.vapor - point.liquid))
+  @reflux_for(@carried_past_from_net(point.liquid) / (point.vapor - point.liquid))
 }
