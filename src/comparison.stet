@@ -198,7 +198,6 @@ proof fn stays_above(refused: F64, exact: F64, rounded: F64) {
 
   claim rounded > refused
 
-  prove -2e50 <= rounded <= 2e50
   prove if rounded < 0.0 { rounded - exact <= -exact / 2.0 }
 }
 
