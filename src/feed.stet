@@ -28,18 +28,25 @@ pub Feed is FromText {
   }
 }
 
-// Where a feed belongs in the column, seen from a point on the curve.
-pub type Side = above | on_q_line | below
+// Whether the feed belongs higher in the column than this point, which rounding may have moved by
+// `blur`. It doesn't if the point is on its q-line.
+pub fn Feed.belongs_above(self, point: Point, blur: Blur) -> Bool {
+  @surplus(point) > @surplus_error(blur)
+}
 
-// `blur` is how far rounding may have moved the point.
-pub fn Feed.side_of(self, point: Point, blur: Blur) -> Side {
-  // How much richer the feed is than its own share of this liquid and vapor. It's 0 on the q-line.
-  surplus = @fraction - @q * point.liquid - (1.0 - @q) * point.vapor
+pub fn Feed.has_on_q_line(self, point: Point, blur: Blur) -> Bool {
+  @surplus(point).abs() <= @surplus_error(blur)
+}
 
-  // The most surplus that rounding can leave there. The feed's own composition is no guide to it,
-  // as a lean feed's q-line may meet the curve at a rich mixture.
-  allowance = @q.abs() * blur.liquid + (1.0 - @q).abs() * blur.vapor
-  if surplus > allowance { :above } else if surplus < -allowance { :below } else { :on_q_line }
+// How much richer the feed is than its own share of this liquid and vapor. It's 0 on the q-line.
+fn Feed.surplus(self, point: Point) -> F64 {
+  @fraction - @q * point.liquid - (1.0 - @q) * point.vapor
+}
+
+// The most surplus that rounding can leave at a point on the q-line. The feed's own composition is
+// no guide to it, as a lean feed's q-line may meet the curve at a rich mixture.
+fn Feed.surplus_error(self, blur: Blur) -> F64 {
+  @q.abs() * blur.liquid + (1.0 - @q).abs() * blur.vapor
 }
 
 expect Feed.read("100,0.4") == Feed { flow: 100.0, fraction: 0.4, q: 1.0 }
@@ -54,7 +61,7 @@ test "a feed reads back as it prints" (feed: Feed) { expect Feed.read("{feed}") 
 
 test "a point within rounding of a feed's q-line is on it" {
   (feed, blur) = (Feed { flow: 1.0, fraction: 0.5 }, Blur { liquid: 0.125, vapor: 0.0 })
-  expect feed.side_of(Point { liquid: 0.25, vapor: 0.8 }, blur) == :above
-  expect feed.side_of(Point { liquid: each(0.375, 0.5, 0.625), vapor: 0.8 }, blur) == :on_q_line
-  expect feed.side_of(Point { liquid: 0.75, vapor: 0.8 }, blur) == :below
+  point = Point { liquid: each(0.25, 0.375, 0.5, 0.625, 0.75), vapor: 0.8 }
+  expect feed.belongs_above(point, blur) == (point.liquid < 0.375)
+  expect feed.has_on_q_line(point, blur) == (0.375 <= point.liquid <= 0.625)
 }

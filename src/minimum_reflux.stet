@@ -58,13 +58,13 @@ fn Minimum.raise_to(edit self, ratio: F64, bottleneck: Bottleneck) {
 // lean feed the reflux barely moves the lower one, and can't be worked back from it.
 fn best_section(separation: Separation, point: Point) -> Section {
   blur = separation.curve.blur_at(point)
-  Section(separation, separation.feeds.map(feed => feed.side_of(point, blur) == :above))
+  Section(separation, separation.feeds.map(feed => feed.belongs_above(point, blur)))
 }
 
 // The number of the first feed whose q-line goes through this point.
 fn pinching_feed(separation: Separation, point: Point) -> Int? {
   blur = separation.curve.blur_at(point)
-  separation.feeds.find_where(feed => feed.side_of(point, blur) == :on_q_line).map(at => at + 1)
+  separation.feeds.find_where(feed => feed.has_on_q_line(point, blur)).map(at => at + 1)
 }
 
 fn possible_pinches(separation: Separation) -> List<F64> {
