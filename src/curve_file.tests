@@ -127,6 +127,11 @@ test "other columns are ignored, even if they share a name or aren't UTF-8" with
   })
 }
 
+test "a row that starts with # isn't a comment" {
+  expect parse("T,x,y\n80,0.2,0.5\n#81,0.5,0.6\n").vapor_over(0.5) == 0.6
+  expect parse("x,y\n0.2,0.5\n#0.5,0.6\n") fails BadFile.bad_cell(3, "x")
+}
+
 data OtherColumn { place: Place, name: List<u8>, cell: List<u8> }
 
 fn has_break_and_comma(cell: [u8]) -> Bool {
@@ -295,6 +300,11 @@ test "a spreadsheet's blank rows are skipped, but count as lines" with scenarios
     expect run_command("half.csv {options}")
       == refusal(2, "half.csv: line 4: y must be a mole fraction from 0 to 1")
   })
+}
+
+test "a row of no-break spaces is blank only in UTF-8" {
+  expect parse("x,y\n0.4,0.7\n\u{a0},\u{a0}\n") succeeds
+  expect parse(concat(["x,y\n0.4,0.7\n", [0xa0, ',', 0xa0]])) fails BadFile.bad_cell(3, "x")
 }
 
 table Blank      | cell: Str {

@@ -80,6 +80,16 @@ test "when no design fits, the shortest is named at its lowest reflux" with scen
   })
 }
 
+test "a reflux that isn't among the choices may fit, as the README says" with scenarios {
+  with_tool(() => {
+    command = "ethanol.csv {job} --efficiency 0.7,0.5 --max-trays"
+    expect run_command("{command} 20 -r 1.65").stdout
+      .contains(" 379,677  cheapest\n\nAt reflux 1.6500, 20 real trays")
+    expect run_command("{command} 12").exit_code == 1
+    expect run_command("{command} 12 -r 4").exit_code == 0
+  })
+}
+
 test "a tray limit changes no other refusal" with scenarios {
   with_tool(() => {
     for (command, reason) in [
