@@ -44,6 +44,16 @@ pub type NoPlan =
 pub fn Plan.new(column: Column, take request: Request) -> Plan {
   claim if succeeds { result.best.fits((old request).max_trays) }
 
+  // The rows and the pick are the comparison's own, so all that's proved of those carries over.
+  claim if succeeds {
+    identical(result.rows.map(row => row.choice), choices_for(column, old request))
+  }
+
+  claim identical(
+    if succeeds { some(result.best) } else { none },
+    comparison.cheapest(choices_for(column, old request), (old request).max_trays),
+  )
+
   choices =
     comparison.compare(column, request.refluxes, request.rates, request.efficiency else ideal)
   best = comparison.cheapest(choices, request.max_trays)
@@ -67,6 +77,10 @@ pub fn Plan.new(column: Column, take request: Request) -> Plan {
   }
 
   Plan { column, request, rows, best, notices, spare_vapor: least_spare_vapor(column, ratios) }
+}
+
+spec fn choices_for(column: Column, request: Request) -> List<Choice> {
+  comparison.compare(column, request.refluxes, request.rates, request.efficiency else ideal)
 }
 
 fn why_no_plan(choices: [Choice], max_trays: TrayLimit?) -> NoPlan {
